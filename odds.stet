@@ -3,4 +3,4 @@
 // A panic would end the planning program.
 must only panic explicitly
 
-import ./src/chance
+import ./src/crop

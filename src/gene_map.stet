@@ -1,0 +1,64 @@
+// A crop's genes in map order, and how tightly each is linked to the one before it.
+
+import ./chance { Ratio }
+import ./input { check_name, refuse }
+
+// Each gene can multiply the kinds of offspring by four, so this allows about a million.
+export const max_genes = 10
+
+// Two neighbors are inherited separately `apart` times in `out_of`, which is at most half the time.
+pub data Gap { apart: Int, out_of: Int } where 0 < out_of and 0 <= apart <= out_of / 2
+
+const unlinked = Gap { apart: 1, out_of: 2 }
+
+pub fn Gap.is_linked(self) -> Bool { @apart < @out_of - @apart }
+
+pub data Gene { name: Text, versions: List<Text>, link: Gap? = none }
+
+// Returns the gap between this gene and the one before it.
+pub fn Gene.gap(self) -> Gap { @link else unlinked }
+
+pub fn find_gene(genes: [Gene], name: Str) -> Size {
+  claim if succeeds { result < genes.size }
+
+  genes.find_where(gene => gene.name == name) else refuse("there's no gene named '{name}'")
+}
+
+// Adds a gene, from the rest of a line such as `gene Color C c`.
+pub fn add_gene(edit genes: List<Gene>, words: [Str]) {
+  if words.size < 2 { refuse("expected 'gene NAME VERSION...'") }
+  for word in words { check_name(word) }
+
+  name = words[0]
+  if genes.any(gene => gene.name == name) { refuse("there's already a gene named '{name}'") }
+  if genes.size >= max_genes { refuse("a map can have at most {max_genes} genes") }
+
+  var versions = List<Text>()
+  for version in words[1..] {
+    if versions.has(version) { refuse("{name} already has a version named '{version}'") }
+    versions.push(version)
+  }
+
+  genes.push(Gene { name, versions })
+}
+
+// Links two neighbors, from the rest of a line such as `link Color Pollen 12%`.
+pub fn add_link(edit genes: List<Gene>, words: [Str]) {
+  [first, second, chance] = words else refuse("expected 'link GENE GENE CHANCE'")
+  (one, other) = (find_gene(genes, first), find_gene(genes, second))
+  if (one - other).abs() != 1 { refuse("{first} and {second} aren't neighbors") }
+
+  edit later = genes[max(one, other)]
+  if later.link is not none { refuse("{first} and {second} are already linked") }
+  later.link = read_gap(chance)
+}
+
+fn read_gap(text: Str) -> Gap {
+  chance = Ratio.parse(text)
+    else refuse("'{text}' isn't a chance such as 0.12, 12% or 3/25, with up to 18 digits")
+  if chance.numerator > chance.denominator / 2 {
+    refuse("{text} is over 50%, which is the chance for genes that aren't linked at all")
+  }
+
+  Gap { apart: chance.numerator, out_of: chance.denominator }
+}

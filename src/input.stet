@@ -1,0 +1,20 @@
+// What the readers of maps, plants and targets share.
+
+// Why an input was refused.
+pub data Problem {
+  message: Text,
+  // The line of the crop's description, counting from 1, or 0 if the problem isn't on one.
+  line: Int = 0,
+}
+
+pub fn refuse(take message: Text) -> never { fail Problem { message } }
+
+// The exports take bytes and call this, because C's process would stop if it passed a bad Str.
+pub fn as_text(bytes: [u8]) -> Str { bytes.utf8() else refuse("the text isn't UTF-8") }
+
+// Refuses a name that couldn't be told from the punctuation in `Color=C/_`.
+pub fn check_name(name: Str) {
+  if name == "_" or name.has('=') or name.has('/') {
+    refuse("'{name}' can't be a name, which mustn't be _ or contain = or /")
+  }
+}
