@@ -2,6 +2,7 @@
 
 import ./gene_map { Gene, add_gene, add_link }
 import ./input { Problem, as_text, refuse }
+import ./plant { Plant, read_plant, write_plant }
 
 // A compiled gene map.
 pub type Crop { pub readonly genes: List<Gene> }
@@ -27,3 +28,12 @@ fn read_line(edit genes: List<Gene>, line: Str) {
     else => refuse("a line can't begin with '{keyword}'")
   }
 }
+
+// Reads a plant such as "Color=C/c Pollen=l/L". Of linked genes, the versions before the slashes
+// are on one chromosome, and those after them on the other.
+export fn Crop.read_plant(self, text: [u8]) -> Plant fails Problem {
+  read_plant(@genes, as_text(text))
+}
+
+// Writes a plant as `read_plant` reads it.
+export fn Crop.write_plant(self, plant: Plant) -> Text fails Problem { write_plant(@genes, plant) }

@@ -1,0 +1,78 @@
+// A plant's genes, and how they're written, as in `Color=C/c Pollen=l/L`.
+
+import ./gene_map { Gene, find_gene }
+import ./input { refuse }
+
+// A plant's two copies of a gene, as positions in that gene's list of versions.
+pub data Pair { left: Int, right: Int }
+
+Pair is Ordered
+
+pub fn Pair.has(self, version: Int) -> Bool { @left == version or @right == version }
+
+// A pair for each gene, in map order. The left versions of linked genes lie on one chromosome, and
+// the right versions on the other.
+pub data Plant { pairs: List<Pair> }
+
+Plant is Ordered
+
+pub fn fits(plant: Plant, genes: [Gene]) -> Bool {
+  plant.pairs.size == genes.size and every at, pair in plant.pairs {
+    0 <= pair.left < genes[at].versions.size and 0 <= pair.right < genes[at].versions.size
+  }
+}
+
+// C can fill in a Plant itself, so each export that takes one checks it.
+pub fn check_fits(plant: Plant, genes: [Gene]) {
+  claim succeeds == fits(plant, genes)
+
+  if not fits(plant, genes) {
+    refuse("the plant doesn't have this crop's genes and versions")
+  }
+}
+
+// Splits a word such as `Color=C/c` into its gene's position and its two versions' names.
+pub fn split_pair(genes: [Gene], word: Str) -> (Size, Str, Str) {
+  claim if succeeds { result.0 < genes.size }
+
+  if word.cut('=') is (name, some(versions)) and versions.cut('/') is (left, some(right)) {
+    return (find_gene(genes, name), left, right)
+  }
+
+  refuse("expected GENE=VERSION/VERSION, and not '{word}'")
+}
+
+pub fn find_version(gene: Gene, name: Str) -> Int {
+  gene.versions.find_where(version => version == name)
+    else refuse("{gene.name} has no version named '{name}'")
+}
+
+// Reads a plant, which has to give every gene once, in any order.
+pub fn read_plant(genes: [Gene], text: Str) -> Plant {
+  var given = Map<Int, Pair>()
+  for word in text.words() {
+    (at, left, right) = split_pair(genes, word)
+    gene = genes[at]
+    if given.has(at) { refuse("{gene.name} is given twice") }
+    given[at] = Pair { left: find_version(gene, left), right: find_version(gene, right) }
+  }
+
+  var pairs = List<Pair>()
+  for at, gene in genes {
+    pairs.push(given.get(at) else refuse("{gene.name} isn't given"))
+  }
+
+  Plant { pairs }
+}
+
+pub fn write_plant(genes: [Gene], plant: Plant) -> Text {
+  check_fits(plant, genes)
+
+  var words = List<Text>()
+  for at, gene in genes {
+    pair = plant.pairs[at]
+    words.push("{gene.name}={gene.versions[pair.left]}/{gene.versions[pair.right]}")
+  }
+
+  words.join(" ")
+}
