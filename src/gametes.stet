@@ -1,0 +1,108 @@
+// The eggs or pollen that one plant makes, and how likely each kind is.
+
+import big { Nat }
+import ./gene_map { Gap, Gene }
+import ./plant { Pair, Plant }
+import ./tally { add_weight, total_weight }
+
+// One version of each gene, in map order.
+pub type Gamete = List<Int>
+
+pub spec fn comes_from(gamete: [Int], pairs: [Pair]) -> Bool {
+  gamete.size == pairs.size and every at in 0..gamete.size { pairs[at].has(gamete[at]) }
+}
+
+// A gamete's chance is its weight divided by this.
+pub spec fn whole(genes: [Gene]) -> Int {
+  claim result > 0
+
+  last = genes.last() else return 1
+  whole(genes[..genes.size - 1]) * last.gap().out_of
+}
+
+pub fn gamete_denominator(genes: [Gene]) -> Nat {
+  claim result.value() == whole(genes)
+
+  var product = Nat.from_u64(1)
+  for at, gene in genes {
+    invariant product.value() == whole(genes[..at])
+
+    product = product.mul(Nat.from_u64(u64(gene.gap().out_of)))
+  }
+
+  product
+}
+
+// Returns the weight of each gamete that the plant can make.
+pub fn gametes(genes: [Gene], parent: Plant) -> Map<Gamete, Nat> {
+  require parent.pairs.size == genes.size
+
+  claim total_weight(result) == whole(genes)
+  claim every gamete, weight in result { comes_from(gamete, parent.pairs) and weight.value() > 0 }
+
+  // The first gene is never linked to one before it, so the side that a path starts on is
+  // forgotten.
+  var paths: List<Path> = [Path { gamete: [], is_on_left: true, weight: Nat.from_u64(1) }]
+  for at, gene in genes {
+    invariant paths.sum(path => path.weight.value()) == whole(genes[..at])
+    invariant every path in paths { path.is_possible(parent.pairs[..at]) }
+
+    paths = extend_paths(paths, gene.gap(), parent.pairs[..at + 1])
+  }
+
+  var tally = Map<Gamete, Nat>()
+  for at, path in paths {
+    invariant total_weight(tally) == paths[..at].sum(done => done.weight.value())
+    invariant every gamete, weight in tally {
+      comes_from(gamete, parent.pairs) and weight.value() > 0
+    }
+
+    add_weight(edit tally, path.gamete, path.weight)
+  }
+
+  tally
+}
+
+// A way along a parent's genes, which takes either the left or the right version of each.
+data Path { gamete: Gamete, is_on_left: Bool, weight: Nat }
+
+spec fn Path.is_possible(self, pairs: [Pair]) -> Bool {
+  comes_from(@gamete, pairs) and @weight.value() > 0
+}
+
+// Takes each path on to the last of `pairs`, both by staying on its side and by crossing over.
+fn extend_paths(paths: [Path], gap: Gap, pairs: [Pair]) -> List<Path> {
+  require pairs.size > 0
+  proved require every path in paths { path.is_possible(pairs[..pairs.size - 1]) }
+
+  claim result.sum(path => path.weight.value())
+    == paths.sum(path => path.weight.value()) * gap.out_of
+  claim every path in result { path.is_possible(pairs) }
+
+  pair = pairs[pairs.size - 1]
+  var longer = List<Path>()
+  for at, path in paths {
+    invariant longer.sum(each => each.weight.value())
+      == paths[..at].sum(each => each.weight.value()) * gap.out_of
+    invariant every each in longer { each.is_possible(pairs) }
+
+    longer.push(path.step(pair, path.is_on_left, gap.out_of - gap.apart))
+
+    // A path of no weight would list offspring that can't occur.
+    if gap.apart > 0 { longer.push(path.step(pair, not path.is_on_left, gap.apart)) }
+  }
+
+  longer
+}
+
+fn Path.step(self, pair: Pair, is_on_left: Bool, factor: Int) -> Path {
+  require factor > 0
+
+  claim result.weight.value() == @weight.value() * factor
+
+  Path {
+    gamete: @gamete + [if is_on_left { pair.left } else { pair.right }],
+    is_on_left,
+    weight: @weight.mul(Nat.from_u64(u64(factor))),
+  }
+}
