@@ -3,5 +3,4 @@
 // A panic would end the planning program.
 must only panic explicitly
 
-import ./src/crop
-import ./src/gametes
+import ./src/progeny

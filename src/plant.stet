@@ -10,6 +10,11 @@ Pair is Ordered
 
 pub fn Pair.has(self, version: Int) -> Bool { @left == version or @right == version }
 
+// Returns true if the pair has these two versions, on either side.
+pub fn Pair.is_made_of(self, one: Int, other: Int) -> Bool {
+  (@left == one and @right == other) or (@left == other and @right == one)
+}
+
 // A pair for each gene, in map order. The left versions of linked genes lie on one chromosome, and
 // the right versions on the other.
 pub data Plant { pairs: List<Pair> }
