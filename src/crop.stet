@@ -1,32 +1,68 @@
 // Compiles the description of a crop.
 
 import ./gene_map { Gene, add_gene, add_link }
-import ./input { Problem, as_text, refuse }
+import ./input { Problem, as_text, check_name, refuse }
 import ./plant { Plant, read_plant, write_plant }
+import ./traits { Rule, Trait, add_rule }
 
-// A compiled gene map.
-pub type Crop { pub readonly genes: List<Gene> }
+// A compiled gene map, with its trait rules.
+pub type Crop { pub readonly genes: List<Gene>, pub readonly traits: List<Trait> }
 
 // Compiles a description, in the format that README.md gives.
 export fn Crop.compile(description: [u8]) -> Crop fails Problem {
-  var genes = List<Gene>()
-  for index, line in as_text(description).lines() {
-    read_line(edit genes, line) catch problem { fail Problem { ..problem, line: index + 1 } }
+  var draft = Draft {}
+  for index, text in as_text(description).lines() {
+    line = index + 1
+    draft.read_line(text, line) catch problem { fail Problem { ..problem, line } }
   }
 
-  if genes.is_empty() { refuse("the map has no genes") }
-  Crop { genes }
+  if draft.open_trait is some(open) {
+    fail Problem { message: "{open.name} has no 'otherwise' line", line: open.line }
+  }
+
+  if draft.genes.is_empty() { refuse("the map has no genes") }
+  Crop { genes: draft.genes, traits: draft.traits }
 }
 
-fn read_line(edit genes: List<Gene>, line: Str) {
-  (before_comment, _) = line.cut('#')
+// The part of a description that has been read so far.
+type Draft { genes: List<Gene> = [], traits: List<Trait> = [], open_trait: OpenTrait? = none }
+
+// A trait whose `otherwise` line is still to come.
+type OpenTrait { name: Text, line: Int, rules: List<Rule> = [] }
+
+fn Draft.read_line(edit self, text: Str, line: Int) {
+  (before_comment, _) = text.cut('#')
   words = before_comment.words().list()
   keyword = words.first() else return
+  if keyword is "gene" | "link" | "trait" and @open_trait is some(open) {
+    refuse("{open.name} has no 'otherwise' line")
+  }
+
   match keyword {
-    "gene" => add_gene(edit genes, words[1..])
-    "link" => add_link(edit genes, words[1..])
+    "gene" => add_gene(edit @genes, words[1..])
+    "link" => add_link(edit @genes, words[1..])
+    "trait" => @begin_trait(words[1..], line)
+    "if" => {
+      edit open = @open_trait else refuse("'if' has to be inside a trait")
+      add_rule(edit open.rules, @genes, words[1..])
+    }
+    "otherwise" => @end_trait(words[1..])
     else => refuse("a line can't begin with '{keyword}'")
   }
+}
+
+fn Draft.begin_trait(edit self, words: [Str], line: Int) {
+  [name] = words else refuse("expected 'trait NAME'")
+  check_name(name)
+  if @traits.any(known => known.name == name) { refuse("there's already a trait named '{name}'") }
+  @open_trait = OpenTrait { name, line }
+}
+
+fn Draft.end_trait(edit self, words: [Str]) {
+  open = @open_trait.take() else refuse("'otherwise' has to be inside a trait")
+  [value] = words else refuse("expected 'otherwise VALUE'")
+  check_name(value)
+  @traits.push(Trait { name: open.name, rules: open.rules, otherwise: value })
 }
 
 // Reads a plant such as "Color=C/c Pollen=l/L". Of linked genes, the versions before the slashes

@@ -1,0 +1,83 @@
+// Traits, and the rules that decide which value of each a plant shows.
+
+import ./gene_map { Gene }
+import ./input { refuse, check_name }
+import ./plant { Pair, Plant, find_version, split_pair }
+
+// Asks a gene for one version and any other, as in `Color=C/_`, or for two, as in `Color=c/c`.
+pub data Condition { gene: Size, version: Int, other: Int? }
+
+fn Condition.accepts(self, pair: Pair) -> Bool {
+  if @other is some(other) { pair.is_made_of(@version, other) } else { pair.has(@version) }
+}
+
+// Returns true if every plant that meets this condition also meets `wider`.
+fn Condition.implies(self, wider: Condition) -> Bool {
+  if @gene != wider.gene { return false }
+  other = @other else return wider == self
+  wider.accepts(Pair { left: @version, right: other })
+}
+
+pub data Rule { conditions: List<Condition>, value: Text }
+
+fn Rule.applies_to(self, plant: Plant) -> Bool {
+  @conditions.all(condition => {
+    pair = plant.pairs.get(condition.gene) else panic("a plant has every gene of its crop")
+    condition.accepts(pair)
+  })
+}
+
+fn Rule.always_masks(self, later: Rule) -> Bool {
+  @conditions.all(wider => later.conditions.any(condition => condition.implies(wider)))
+}
+
+pub data Trait { name: Text, rules: List<Rule>, otherwise: Text }
+
+// The first rule that applies decides, and so it masks the genes that later rules ask about.
+pub fn Trait.value_in(self, plant: Plant) -> Str {
+  if @rules.first_where(rule => rule.applies_to(plant)) is some(rule) {
+    rule.value
+  } else {
+    @otherwise
+  }
+}
+
+// Adds a rule, from the rest of a line such as `if Color=C/_ Pigment=p/p then red`.
+pub fn add_rule(edit rules: List<Rule>, genes: [Gene], words: [Str]) {
+  if words.size < 3 or words[words.size - 2] != "then" {
+    refuse("expected 'if GENE=VERSION/VERSION... then VALUE'")
+  }
+
+  value = words[words.size - 1]
+  check_name(value)
+
+  var conditions = List<Condition>()
+  for word in words[..words.size - 2] {
+    condition = read_condition(genes, word)
+    if conditions.any(earlier => earlier.gene == condition.gene) {
+      refuse("'{word}' is this rule's second condition on that gene")
+    }
+
+    conditions.push(condition)
+  }
+
+  // Rules in the wrong order would have a trait that can be bred reported as impossible.
+  rule = Rule { conditions, value }
+  if rules.any(earlier => earlier.always_masks(rule)) {
+    refuse("this rule can never apply, because an earlier one always masks it")
+  }
+
+  rules.push(rule)
+}
+
+fn read_condition(genes: [Gene], word: Str) -> Condition {
+  (gene, left, right) = split_pair(genes, word)
+  (named, other) = if left == "_" { (right, left) } else { (left, right) }
+  if named == "_" { refuse("'{word}' has to name a version") }
+
+  Condition {
+    gene,
+    version: find_version(genes[gene], named),
+    other: if other == "_" { none } else { find_version(genes[gene], other) },
+  }
+}
