@@ -4,6 +4,7 @@ import big { Nat }
 import ./crop { Crop }
 import ./input { Problem }
 import ./offspring { Offspring, is_child_of, is_distribution, list_offspring }
+import ./phenotypes { Phenotype, adds_up_to_one, list_phenotypes }
 import ./plant { Plant, check_fits, fits }
 
 // All that a cross can give. It has its own copy of the crop.
@@ -37,4 +38,11 @@ export fn Progeny.offspring(self) -> [Offspring] {
   claim result.size > 0 and is_distribution(result, result[0].chance.denominator)
 
   @kinds
+}
+
+// Returns each combination of traits that can occur, with the likeliest first.
+export fn Progeny.phenotypes(self) -> List<Phenotype> {
+  claim result.size > 0 and adds_up_to_one(result, result[0].chance.denominator)
+
+  list_phenotypes(@crop.traits, @kinds, @denominator)
 }

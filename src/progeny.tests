@@ -45,3 +45,37 @@ test "a parent from another crop is refused" {
   expect Progeny.of(crop, ours, stranger) fails Problem { .. }
   expect Progeny.of(crop, stranger, ours) fails Problem { .. }
 }
+
+fn Progeny.phenotype_lines(self) -> List<Text> {
+  @phenotypes().map(phenotype => "{phenotype.traits} {phenotype.chance.text()}")
+}
+
+const two_traits = """
+  trait seed
+    if A=A/_ then round
+    otherwise wrinkled
+  trait color
+    if B=B/_ then yellow
+    otherwise green
+  """
+
+expect cross(two_genes + two_traits, hybrid, hybrid).phenotype_lines() == [
+  "seed=round color=yellow 9/16",
+  "seed=round color=green 3/16",
+  "seed=wrinkled color=yellow 3/16",
+  "seed=wrinkled color=green 1/16",
+]
+
+test "masking gives the textbook ratios" {
+  (rules, expected) = each(
+    ("if A=a/a then x\nif B=B/_ then y", "t=y 9/16, t=x 1/4, t=z 3/16"),
+    ("if A=A/_ then x\nif B=B/_ then y", "t=x 3/4, t=y 3/16, t=z 1/16"),
+    ("if A=A/_ B=B/_ then x", "t=x 9/16, t=z 7/16"),
+    ("if A=A/_ then x\nif B=B/_ then x", "t=x 15/16, t=z 1/16"),
+    ("if A=A/_ then z\nif B=B/_ then x", "t=z 13/16, t=x 3/16"),
+  )
+  progeny = cross("{two_genes}trait t\n{rules}\notherwise z", hybrid, hybrid)
+  expect progeny.phenotype_lines().join(", ") == expected
+}
+
+expect cross(two_genes, hybrid, hybrid).phenotype_lines() == [" 1/1"]
