@@ -4,3 +4,4 @@
 must only panic explicitly
 
 import ./src/progeny
+import ./src/powers

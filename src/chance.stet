@@ -42,8 +42,9 @@ export fn Fraction.text(self) -> Text {
   "{divide(@numerator, common)}/{divide(@denominator, common)}"
 }
 
-fn divide(number: Nat, divisor: Nat) -> Nat {
-  division = number.div_rem(divisor) else panic("a denominator's divisor isn't zero")
+// Rounds down.
+pub fn divide(number: Nat, divisor: Nat) -> Nat {
+  division = number.div_rem(divisor) else panic("the divisor is not zero")
   division.quotient
 }
 
