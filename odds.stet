@@ -4,4 +4,4 @@
 must only panic explicitly
 
 import ./src/progeny
-import ./src/powers
+import ./src/seeds
