@@ -4,4 +4,3 @@
 must only panic explicitly
 
 import ./src/progeny
-import ./src/seeds

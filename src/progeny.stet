@@ -1,11 +1,14 @@
 // A cross of two plants, and what can be asked about it.
 
 import big { Nat }
+import ./chance { Ratio }
 import ./crop { Crop }
-import ./input { Problem }
+import ./input { Problem, as_text, refuse }
 import ./offspring { Offspring, is_child_of, is_distribution, list_offspring }
 import ./phenotypes { Phenotype, adds_up_to_one, list_phenotypes }
+import ./plan { Plan, plan_trial }
 import ./plant { Plant, check_fits, fits }
+import ./target { Target }
 
 // All that a cross can give. It has its own copy of the crop.
 pub type Progeny { crop: Crop, kinds: List<Offspring>, denominator: Nat }
@@ -46,3 +49,26 @@ export fn Progeny.phenotypes(self) -> List<Phenotype> {
 
   list_phenotypes(@crop.traits, @kinds, @denominator)
 }
+
+// Plans a trial that finds at least one plant with all the wanted traits, such as
+// "flower=purple pollen=long". The confidence has to be above 0 and below 1.
+export fn Progeny.plan(self, wanted: [u8], confidence: Ratio) -> Plan fails Problem {
+  claim if @read_target(wanted) returns target {
+    if 0 < confidence.numerator < confidence.denominator {
+      succeeds and result.is_right(@offspring(), target, confidence)
+    } else {
+      fails
+    }
+  }
+
+  target = @read_target(wanted)
+
+  // No number of seeds gives certainty.
+  if not 0 < confidence.numerator < confidence.denominator {
+    refuse("the confidence has to be above 0 and below 1")
+  }
+
+  plan_trial(@kinds, @denominator, target, confidence)
+}
+
+fn Progeny.read_target(self, wanted: [u8]) -> Target { Target.parse(@crop.traits, as_text(wanted)) }

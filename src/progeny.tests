@@ -79,3 +79,54 @@ test "masking gives the textbook ratios" {
 }
 
 expect cross(two_genes, hybrid, hybrid).phenotype_lines() == [" 1/1"]
+
+const usual = Ratio { numerator: 95, denominator: 100 }
+
+fn Progeny.advice(self, wanted: Str) -> Text {
+  match @plan(wanted, usual) {
+    :impossible => "impossible"
+    :sow(trial) => "{trial.seeds} seeds at {trial.chance.text()}"
+    :too_rare(chance) => "too rare at {chance.text()}"
+  }
+}
+
+test "a target has all the traits that it names, and any value of the others" {
+  progeny = cross(two_genes + two_traits, hybrid, hybrid)
+  expect progeny.advice("color=green seed=wrinkled") == "47 seeds at 1/16"
+  expect progeny.advice("color=green") == "11 seeds at 1/4"
+}
+
+test "a trait that one parent always overrides is impossible, and its opposite is certain" {
+  progeny = cross(two_genes + two_traits, "A=A/A B=B/b", hybrid)
+  expect progeny.advice("seed=wrinkled") == "impossible"
+  expect progeny.advice("seed=round") == "1 seeds at 1/1"
+}
+
+test "a target that needs a crossover is impossible only if there never is one" {
+  (apart, advice) = each(
+    ("0", "impossible"),
+    ("1%", "598 seeds at 1/200"),
+    ("0.000000000000000001", "5991464547107981986 seeds at 1/2000000000000000000"),
+    ("1/2000000000000000000", "too rare at 1/4000000000000000000"),
+  )
+  progeny = cross("{two_genes}link A B {apart}\n{two_traits}", hybrid, "A=a/a B=b/b")
+  expect progeny.advice("seed=round color=green") == advice
+}
+
+test "a target that's written wrongly is refused, and not called impossible" {
+  (wanted, message) = each(
+    (" ", "no traits are wanted"),
+    ("green", "expected TRAIT=VALUE, and not 'green'"),
+    ("colour=green", "there's no trait named 'colour'"),
+    ("color=round", "color has no value named 'round'"),
+    ("color=green color=yellow", "color is given twice"),
+  )
+  progeny = cross(two_genes + two_traits, hybrid, hybrid)
+  expect progeny.plan(wanted, usual) fails Problem { message, line: 0 }
+}
+
+test "a confidence has to be between 0 and 1" {
+  (numerator, denominator) = each((0, 1), (1, 1), (95, 1), (1, 0), (-1, 2), (-1, -2))
+  progeny = cross(two_genes + two_traits, hybrid, hybrid)
+  expect progeny.plan("color=green", Ratio { numerator, denominator }) fails Problem { .. }
+}

@@ -33,6 +33,10 @@ fn Rule.always_masks(self, later: Rule) -> Bool {
 
 pub data Trait { name: Text, rules: List<Rule>, otherwise: Text }
 
+pub fn Trait.has_value(self, value: Str) -> Bool {
+  @otherwise == value or @rules.any(rule => rule.value == value)
+}
+
 // The first rule that applies decides, and so it masks the genes that later rules ask about.
 pub fn Trait.value_in(self, plant: Plant) -> Str {
   if @rules.first_where(rule => rule.applies_to(plant)) is some(rule) {

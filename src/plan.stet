@@ -1,0 +1,76 @@
+// Decides whether a cross can meet a target, and how many seeds to sow for it.
+
+import big { Nat }
+import ./chance { Fraction, Ratio }
+import ./offspring { Offspring, is_distribution }
+import ./seeds { is_enough, is_fewest, seeds_needed }
+import ./target { Target }
+
+pub data Trial {
+  // The chance that one seed has all the wanted traits.
+  chance: Fraction,
+  // The fewest seeds that include such a plant with the chosen confidence.
+  seeds: Int,
+}
+
+pub type Plan =
+  // No offspring of this cross has the wanted traits.
+  | impossible
+  | sow(Trial)
+  // A seed has this chance, which is above zero, but the trial needs more than 2^63 - 1 of them.
+  | too_rare(Fraction)
+
+// Says that this is the total chance of the offspring that meet the target.
+pub spec fn is_chance_of(chance: Fraction, offspring: [Offspring], target: Target) -> Bool {
+  chance.numerator.value() == weight_meeting(offspring, target)
+    and every kind in offspring { kind.chance.denominator == chance.denominator }
+}
+
+spec fn weight_meeting(offspring: [Offspring], target: Target) -> Int {
+  offspring.sum(kind => if target.is_met_by(kind.plant) {
+    kind.chance.numerator.value()
+  } else {
+    0
+  })
+}
+
+pub spec fn Plan.is_right(self, offspring: [Offspring], target: Target, confidence: Ratio) -> Bool {
+  is_possible = any kind in offspring { target.is_met_by(kind.plant) }
+  match self {
+    :impossible => not is_possible
+    :sow(trial) => is_possible
+      and is_chance_of(trial.chance, offspring, target)
+      and is_fewest(trial.seeds, trial.chance, confidence)
+    :too_rare(chance) => is_possible
+      and is_chance_of(chance, offspring, target)
+      and not is_enough(Int.max_value(), chance, confidence)
+  }
+}
+
+pub fn plan_trial(
+  offspring: [Offspring],
+  denominator: Nat,
+  target: Target,
+  confidence: Ratio,
+) -> Plan {
+  require 0 < confidence.numerator < confidence.denominator
+  proved require is_distribution(offspring, denominator) and denominator.value() > 0
+
+  claim result.is_right(offspring, target, confidence)
+
+  var numerator = Nat.zero()
+  for at, kind in offspring {
+    invariant numerator.value() == weight_meeting(offspring[..at], target)
+    invariant numerator.value() <= offspring[..at].sum(done => done.chance.numerator.value())
+    invariant (numerator.value() > 0)
+      == any done in offspring[..at] { target.is_met_by(done.plant) }
+
+    if target.is_met_by(kind.plant) { numerator = numerator.add(kind.chance.numerator) }
+  }
+
+  if numerator.is_zero() { return :impossible }
+
+  chance = Fraction { numerator, denominator }
+  seeds = seeds_needed(chance, confidence) else return :too_rare(chance)
+  :sow(Trial { chance, seeds })
+}
