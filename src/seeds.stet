@@ -21,7 +21,7 @@ pub spec fn is_fewest(seeds: Int, chance: Fraction, confidence: Ratio) -> Bool {
 // Returns the fewest seeds that are enough, or none if that's more than an Int holds.
 pub fn seeds_needed(chance: Fraction, confidence: Ratio) -> Int? {
   require 0 < confidence.numerator < confidence.denominator
-  proved require chance.numerator.value() <= chance.denominator.value()
+  require chance.numerator.compare(chance.denominator) <= 0
 
   claim if result is some(seeds) { is_fewest(seeds, chance, confidence) }
   claim (result is none) == not is_enough(Int.max_value(), chance, confidence)
