@@ -12,3 +12,6 @@ compile() {
 
 compile tests
 dist/tests
+
+compile predict
+sh hosts/c/test_predict.sh dist/predict
