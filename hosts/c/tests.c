@@ -1,5 +1,6 @@
 // Tests the library through its C interface.
 #include "odds.h"
+#include <pthread.h>
 #include <stdio.h>
 #include <stdlib.h>
 #include <string.h>
@@ -17,6 +18,142 @@ static void reads_a_ratio(void) {
   CHECK(!odds_Ratio_parse(bytes("\xff")).is_some);
 }
 
+static const odds_Ratio usual = {95, 100};
+
+static bool is_text(odds_Text text, const char *expected) {
+  return text.size == strlen(expected) && memcmp(text.data, expected, text.size) == 0;
+}
+
+static bool is_fraction(const odds_Fraction *chance, const char *expected) {
+  odds_Text text = odds_Fraction_text(chance);
+  bool is_same = is_text(text, expected);
+  odds_drop_Text(&text);
+  return is_same;
+}
+
+static odds_Crop compile(const char *description) {
+  odds_CropOrProblem crop = odds_Crop_compile(bytes(description));
+  CHECK(crop.kind == odds_CropOrProblem_ok);
+  return crop.ok;
+}
+
+static odds_Crop wheat(void) {
+  return compile("gene Height T t\ntrait stem\nif Height=T/_ then tall\notherwise dwarf");
+}
+
+// Crosses two plants that C has filled in itself.
+static odds_Progeny cross(const odds_Crop *crop, odds_Pair *first, odds_Pair *second, size_t genes) {
+  odds_ProgenyOrProblem progeny =
+      odds_Progeny_of(crop, &(odds_Plant){{first, genes, 0}}, &(odds_Plant){{second, genes, 0}});
+  CHECK(progeny.kind == odds_ProgenyOrProblem_ok);
+  return progeny.ok;
+}
+
+static void breeds_two_generations(void) {
+  odds_Crop crop = wheat();
+  odds_Progeny first = cross(&crop, &(odds_Pair){0, 0}, &(odds_Pair){1, 1}, 1);
+  const odds_Plant *hybrid = &odds_Progeny_offspring(&first).data[0].plant;
+  odds_ProgenyOrProblem second = odds_Progeny_of(&crop, hybrid, hybrid);
+  CHECK(second.kind == odds_ProgenyOrProblem_ok);
+  odds_drop_Crop(&crop);  // A progeny outlives its crop.
+
+  odds_PlanOrProblem plan = odds_Progeny_plan(&first, bytes("stem=dwarf"), &usual);
+  CHECK(plan.kind == odds_PlanOrProblem_ok && plan.ok.kind == odds_Plan_impossible);
+  odds_drop_Plan(&plan.ok);
+  odds_drop_Progeny(&first);
+
+  plan = odds_Progeny_plan(&second.ok, bytes("stem=dwarf"), &usual);
+  CHECK(plan.kind == odds_PlanOrProblem_ok && plan.ok.kind == odds_Plan_sow);
+  CHECK(plan.ok.sow.seeds == 11 && is_fraction(&plan.ok.sow.chance, "1/4"));
+  odds_drop_Plan(&plan.ok);
+  odds_drop_Progeny(&second.ok);
+}
+
+static void check_problem(bool has_failed, odds_Problem *problem, const char *message) {
+  CHECK(has_failed && is_text(problem->message, message));
+  odds_drop_Problem(problem);
+}
+
+static void refuses_bad_input_and_carries_on(void) {
+  odds_CropOrProblem latin1 = odds_Crop_compile(bytes("gene Bl\xe9 B b"));
+  check_problem(latin1.kind == odds_CropOrProblem_failed, &latin1.failed, "the text isn't UTF-8");
+  odds_CropOrProblem empty = odds_Crop_compile((odds_Bytes){NULL, 0});
+  check_problem(empty.kind == odds_CropOrProblem_failed, &empty.failed, "the map has no genes");
+
+  odds_Crop crop = wheat();
+  odds_Plant strangers[] = {{{NULL, 0, 0}}, {{&(odds_Pair){0, 2}, 1, 0}}, {{&(odds_Pair){-1, 0}, 1, 0}}};
+  for (size_t i = 0; i < 3; i++) {
+    odds_ProgenyOrProblem refused = odds_Progeny_of(&crop, &strangers[i], &strangers[i]);
+    check_problem(refused.kind == odds_ProgenyOrProblem_failed, &refused.failed,
+                  "the plant doesn't have this crop's genes and versions");
+  }
+
+  odds_Progeny progeny = cross(&crop, &(odds_Pair){0, 1}, &(odds_Pair){0, 1}, 1);
+  odds_PlanOrProblem plan = odds_Progeny_plan(&progeny, bytes("stem=tall"), &(odds_Ratio){INT64_MIN, 0});
+  check_problem(plan.kind == odds_PlanOrProblem_failed, &plan.failed,
+                "the confidence has to be above 0 and below 1");
+  odds_drop_Progeny(&progeny);
+  odds_drop_Crop(&crop);
+}
+
+static void *plan_repeatedly(void *progeny) {
+  for (int i = 0; i < 100; i++) {
+    odds_PlanOrProblem plan = odds_Progeny_plan(progeny, bytes("stem=dwarf"), &usual);
+    CHECK(plan.kind == odds_PlanOrProblem_ok && plan.ok.kind == odds_Plan_sow && plan.ok.sow.seeds == 11);
+    odds_drop_Plan(&plan.ok);
+  }
+  return NULL;
+}
+
+static void threads_share_a_progeny(void) {
+  odds_Crop crop = wheat();
+  odds_Progeny progeny = cross(&crop, &(odds_Pair){0, 1}, &(odds_Pair){0, 1}, 1);
+  pthread_t threads[4];
+  for (int i = 0; i < 4; i++) CHECK(pthread_create(&threads[i], NULL, plan_repeatedly, &progeny) == 0);
+  for (int i = 0; i < 4; i++) CHECK(pthread_join(threads[i], NULL) == 0);
+  odds_drop_Progeny(&progeny);
+  odds_drop_Crop(&crop);
+}
+
+// Has the most genes, four versions of each in the parents, and the longest chances.
+static void makes_the_largest_cross(void) {
+  char description[2000], *end = description;
+  odds_Pair first[odds_max_genes], second[odds_max_genes];
+  for (int i = 0; i < odds_max_genes; i++) {
+    end += sprintf(end, "gene G%d a b c d\n", i);
+    end += sprintf(end, "trait t%d\nif G%d=a/c then w\nif G%d=a/d then x\n", i, i, i);
+    end += sprintf(end, "if G%d=b/c then y\notherwise z\n", i);
+    if (i > 0) end += sprintf(end, "link G%d G%d %d/%lld\n", i - 1, i, 2 << i, (long long)INT64_MAX);
+    first[i] = (odds_Pair){0, 1};
+    second[i] = (odds_Pair){2, 3};
+  }
+
+  odds_Crop crop = compile(description);
+  odds_Progeny progeny = cross(&crop, first, second, odds_max_genes);
+  CHECK(odds_Progeny_offspring(&progeny).size == 1 << 20);
+
+  odds_PhenotypeList phenotypes = odds_Progeny_phenotypes(&progeny);
+  CHECK(phenotypes.size == 1 << 20);
+  odds_drop_PhenotypeList(&phenotypes);
+
+  odds_PlanOrProblem plan = odds_Progeny_plan(&progeny, bytes("t9=z"), &usual);
+  CHECK(plan.kind == odds_PlanOrProblem_ok && plan.ok.kind == odds_Plan_sow);
+  CHECK(plan.ok.sow.seeds == 11 && is_fraction(&plan.ok.sow.chance, "1/4"));
+  odds_drop_Plan(&plan.ok);
+
+  // This needs a crossover in every gap of both parents, so it's possible, but only just.
+  plan = odds_Progeny_plan(&progeny, bytes("t0=w t1=z t2=w t3=z t4=w t5=z t6=w t7=z t8=w t9=z"), &usual);
+  CHECK(plan.kind == odds_PlanOrProblem_ok && plan.ok.kind == odds_Plan_too_rare);
+  odds_drop_Plan(&plan.ok);
+
+  odds_drop_Progeny(&progeny);
+  odds_drop_Crop(&crop);
+}
+
 int main(void) {
   reads_a_ratio();
+  breeds_two_generations();
+  refuses_bad_input_and_carries_on();
+  threads_share_a_progeny();
+  makes_the_largest_cross();
 }
