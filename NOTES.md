@@ -20,3 +20,18 @@
 6. The proportions follow my map and my rules: linked genes travel together as often as I said, and a
    masked gene doesn't show.
 7. A mistake in my input is refused with a reason. It never gives odds, or crashes the planning program.
+
+## Other rules
+- A confidence has to be above 0 and below 1, even if the target is certain or impossible.
+- A target that's empty, names a trait twice, or names an unknown trait or value is refused. It isn't
+  called impossible.
+- A trait's rule is refused if a single earlier rule always masks it. One that several earlier rules
+  mask between them is accepted.
+- A rule can ask about a gene only once, and has to name at least one of its versions.
+- Offspring are one kind if they have the same chromosomes, whichever parent gave which. So a hybrid of
+  two linked genes has two kinds, and one of unlinked genes has one.
+- Offspring are sorted by their versions' order in the map, and phenotypes with the likeliest first.
+  What can't occur isn't listed. A crop with no traits has one phenotype, whose text is empty.
+- Text is UTF-8. Names are case-sensitive, can't be `_`, and can't contain a space, `=`, `/` or `#`.
+- A written chance has at most 18 decimal places, or 16 as a percentage, and no sign or exponent. Each
+  side of a written fraction is below 2^63.

@@ -55,7 +55,7 @@ pub fn add_link(edit genes: List<Gene>, words: [Str]) {
 
 fn read_gap(text: Str) -> Gap {
   chance = Ratio.parse(text)
-    else refuse("'{text}' isn't a chance such as 0.12, 12% or 3/25, with up to 18 digits")
+    else refuse("'{text}' isn't a chance such as 0.12, 12% or 3/25, or it has too many digits")
   if chance.numerator > chance.denominator / 2 {
     refuse("{text} is over 50%, which is the chance for genes that aren't linked at all")
   }
