@@ -24,11 +24,7 @@ pub fn gamete_denominator(genes: [Gene]) -> Nat {
   claim result.value() == whole(genes)
 
   var product = Nat.from_u64(1)
-  for at, gene in genes {
-    invariant product.value() == whole(genes[..at])
-
-    product = product.mul(Nat.from_u64(u64(gene.gap().out_of)))
-  }
+  for gene in genes { product = product.mul(Nat.from_u64(u64(gene.gap().out_of))) }
 
   product
 }

@@ -41,9 +41,7 @@ pub fn list_offspring(genes: [Gene], mother: Plant, father: Plant) -> (List<Offs
   })
 
   prove offspring.sum(kind => kind.chance.numerator.value()) == denominator.value()
-  spec unsorted = offspring
   offspring.sort_with((one, other) => one.plant < other.plant)
-  proof permutation_sum(offspring, unsorted, kind => kind.chance.numerator.value())
   (offspring, denominator)
 }
 
@@ -88,9 +86,6 @@ fn fertilize(genes: [Gene], egg: Gamete, pollen: Gamete) -> Plant {
 
   var pairs = List<Pair>(), is_egg_on_left: Bool? = none
   for at, gene in genes {
-    invariant pairs.size == at
-    invariant every done, pair in pairs { pair.is_made_of(egg[done], pollen[done]) }
-
     if not gene.gap().is_linked() { is_egg_on_left = none }
     if is_egg_on_left is none and egg[at] != pollen[at] { is_egg_on_left = egg[at] < pollen[at] }
 

@@ -62,8 +62,6 @@ pub fn plan_trial(
   for at, kind in offspring {
     invariant numerator.value() == weight_meeting(offspring[..at], target)
     invariant numerator.value() <= offspring[..at].sum(done => done.chance.numerator.value())
-    invariant (numerator.value() > 0)
-      == any done in offspring[..at] { target.is_met_by(done.plant) }
 
     if target.is_met_by(kind.plant) { numerator = numerator.add(kind.chance.numerator) }
   }

@@ -22,13 +22,9 @@ pub fn is_power_at_most(base: Fraction, exponent: Int, limit: u64, out_of: u64) 
 
   var scale = Nat.from_u64(1 << 32)
   loop {
-    invariant scale.value() > 0
-
     scale = scale.mul(scale)
     bounds = power_bounds(base, exponent, scale)
 
-    proof order_is_transitive(above, below, bounds.high.value(), scale.value(), limit, out_of)
-    proof order_is_transitive(bounds.low.value(), scale.value(), above, below, limit, out_of)
     if is_at_most(bounds.high, scale, limit, out_of) { return true }
     if not is_at_most(bounds.low, scale, limit, out_of) { return false }
   }

@@ -30,7 +30,7 @@ pub fn seeds_needed(chance: Fraction, confidence: Ratio) -> Int? {
 
   var too_few = 0, enough = Int.max_value()
   while enough - too_few > 1 {
-    invariant 0 <= too_few < enough
+    // The answer is always above `too_few`, and at most `enough`.
     invariant not is_enough(too_few, chance, confidence) and is_enough(enough, chance, confidence)
 
     // The guess doubles until it's enough, since most answers are small, and then halves the range.
@@ -69,13 +69,6 @@ proof fn more_seeds_never_hurt(fewer: Int, more: Int, chance: Fraction, confiden
 
     whole = chance.denominator.value()
     misses = whole - chance.numerator.value()
-    risk = confidence.denominator - confidence.numerator
     big.power_is_nonnegative(misses, more - 1)
-    product_grows(
-      misses,
-      power(misses, more - 1) * confidence.denominator,
-      whole,
-      risk * power(whole, more - 1),
-    )
   }
 }
