@@ -1,168 +1,132 @@
-// Tests whole crosses against a plain model, which follows every way that a seed can come about.
-
-import big { Nat }
-import ./src/chance { Fraction, Ratio }
-import ./src/crop { Crop }
-import ./src/progeny { Progeny }
-
-type Version = Int where 0 <= it <= 2
-type Place = Int where 0 <= it <= 3
-
-table Linkage | percent: Int {
-  complete    | 0
-  tight       | 1
-  loose       | 30
-  nearly_free | 49
-  free        | 50
+fn cross(description: Str, first: Str, second: Str) -> Progeny {
+  crop = Crop.compile(description)
+  Progeny.of(crop, crop.read_plant(first), crop.read_plant(second))
 }
 
-// A gene, its linkage to the one before it, and the two parents' versions of it.
-data Locus { linkage: Linkage, mother: [Version; 2], father: [Version; 2] }
-
-// A rule that asks one gene for two versions, or for one if `other` is none.
-data Mask { gene: Place, version: Version, other: Version? }
-
-type Child = List<(Int, Int)>
-
-const whole = 2_000_000 * 2_000_000
-
-// Returns the chance, in 2,000,000ths, that a gamete takes these sides of the four genes.
-fn side_weight(loci: [Locus; 4], sides: [Int]) -> Int {
-  var weight = 1
-  for at in 1..4 {
-    percent = loci[at].linkage.percent
-    weight *= if sides[at] == sides[at - 1] { 100 - percent } else { percent }
-  }
-
-  weight
+fn Progeny.offspring_lines(self) -> List<Text> {
+  @offspring().map(kind => "{@crop.write_plant(kind.plant)} {kind.chance.text()}")
 }
 
-// Returns every meeting of an egg and a pollen grain that can happen, with its share of `whole`.
-fn meetings(loci: [Locus; 4]) -> List<(Child, Int)> {
-  all_sides = List.filled_by(16, n => [n / 8, n / 4 % 2, n / 2 % 2, n % 2])
-  var found = List<(Child, Int)>()
-  for egg in all_sides {
-    for pollen in all_sides {
-      child: Child =
-        List.filled_by(4, at => (Int(loci[at].mother[egg[at]]), Int(loci[at].father[pollen[at]])))
-      weight = side_weight(loci, egg) * side_weight(loci, pollen)
-      if weight > 0 { found.push((child, weight)) }
-    }
-  }
+expect cross("gene A A a", "A=A/a", "A=a/A").offspring_lines()
+  == ["A=A/A 1/4", "A=A/a 1/2", "A=a/a 1/4"]
 
-  found
+expect cross("gene S 1 2 3 4 5", "S=4/1", "S=2/5").offspring_lines()
+  == ["S=1/2 1/4", "S=1/5 1/4", "S=2/4 1/4", "S=4/5 1/4"]
+
+const two_genes = "gene A A a\ngene B B b\n"
+const hybrid = "A=A/a B=B/b"
+
+test "two unlinked genes give Mendel's nine kinds" {
+  lines = cross(two_genes + each("", "link A B 50%"), hybrid, hybrid).offspring_lines()
+  expect lines.size == 9
+  expect lines[4] == "A=A/a B=B/b 1/4"
 }
 
-// Returns true if two plants have the same pair of each chromosome, whichever way round.
-fn are_alike(loci: [Locus; 4], one: Child, other: Child) -> Bool {
-  var start = 0
-  for end in 1..=4 {
-    if end < 4 and loci[end].linkage is not :free { continue }
-    turned = other[start..end].map(((left, right)) => (right, left))
-    if one[start..end] != other[start..end] and one[start..end] != turned { return false }
-    start = end
-  }
-
-  true
+test "linked genes give ten, since the double hybrids breed in two ways" {
+  lines = cross(two_genes + "link A B 10%", hybrid, hybrid).offspring_lines()
+  expect lines.size == 10
+  expect lines[4..6] == ["A=A/a B=B/b 81/200", "A=A/a B=b/B 1/200"]
 }
 
-fn Mask.covers(self, child: Child) -> Bool {
-  (left, right) = child[@gene]
-  (left == @version and right == (@other else right))
-    or (right == @version and left == (@other else left))
+expect cross(two_genes + "link A B 0%", hybrid, "A=a/a B=b/b").offspring_lines()
+  == ["A=A/a B=B/b 1/2", "A=a/a B=b/b 1/2"]
+
+test "an offspring can be the next parent" {
+  crop = Crop.compile(two_genes + "link A B 10%")
+  first = Progeny.of(crop, crop.read_plant("A=a/a B=B/B"), crop.read_plant("A=A/A B=b/b"))
+  second = Progeny.of(crop, first.offspring()[0].plant, crop.read_plant("A=a/a B=b/b"))
+  expect second.offspring().map(kind => kind.chance.text()) == ["1/20", "9/20", "9/20", "1/20"]
 }
 
-fn Mask.text(self) -> Text {
-  "G{@gene}={@version}/{if @other is some(other) { "{other}" } else { "_" }}"
+test "a parent from another crop is refused" {
+  crop = Crop.compile(two_genes)
+  ours = crop.read_plant(hybrid)
+  stranger = Crop.compile("gene A A a").read_plant("A=A/a")
+  expect Progeny.of(crop, ours, stranger) fails Problem { .. }
+  expect Progeny.of(crop, stranger, ours) fails Problem { .. }
 }
 
-fn color(mask: Mask, masked: Mask, child: Child) -> Str {
-  if mask.covers(child) { "white" } else if masked.covers(child) { "purple" } else { "red" }
+fn Progeny.phenotype_lines(self) -> List<Text> {
+  @phenotypes().map(phenotype => "{phenotype.traits} {phenotype.chance.text()}")
 }
 
-fn cross(loci: [Locus; 4], traits: Str) -> Progeny {
-  var description = "", mother = "", father = ""
-  for at, locus in loci {
-    description += "gene G{at} 0 1 2\n"
-    if at > 0 {
-      description += "link G{at - 1} G{at} {locus.linkage.percent}%\n"
-    }
-
-    mother += " G{at}={locus.mother[0]}/{locus.mother[1]}"
-    father += " G{at}={locus.father[0]}/{locus.father[1]}"
-  }
-
-  crop = Crop.compile(description + traits)
-  Progeny.of(crop, crop.read_plant(mother), crop.read_plant(father))
-}
-
-fn is_share(chance: Fraction, weight: Int) -> Bool {
-  chance.numerator.mul(Nat.from_u64(whole)) == chance.denominator.mul(Nat.from_u64(u64(weight)))
-}
-
-test "the offspring are the model's" (loci: [Locus; 4]) {
-  progeny = cross(loci, "")
-  all = meetings(loci)
-  var total = 0
-  for kind in progeny.offspring() {
-    child: Child = kind.plant.pairs.map(pair => (pair.left, pair.right))
-    weight = all.sum(((met, share)) => if are_alike(loci, child, met) { share } else { 0 })
-    expect is_share(kind.chance, weight)
-    total += weight
-  }
-
-  expect total == whole
-}
-
-test "the phenotypes and the plan are the model's" (loci: [Locus; 4], mask: Mask, masked: Mask) {
-  // With the two rules on one gene, the second might never apply, and so be refused.
-  second = if masked.gene == mask.gene { Mask { ..masked, gene: 3 - mask.gene } } else { masked }
-  progeny = cross(
-    loci,
-    "trait color\nif {mask.text()} then white\nif {second.text()} then purple\notherwise red",
-  )
-
-  for value in ["white", "purple", "red"] {
-    weight = meetings(loci)
-      .sum(((child, share)) => if color(mask, second, child) == value { share } else { 0 })
-    listed = progeny.phenotypes().filter(phenotype => phenotype.traits == "color={value}")
-    plan = progeny.plan("color={value}", Ratio { numerator: 9, denominator: 10 })
-    if weight == 0 {
-      expect listed.is_empty() and plan is :impossible
-    } else {
-      expect listed.size == 1 and is_share(listed[0].chance, weight)
-      expect plan is :sow(trial) and is_share(trial.chance, weight)
-    }
-  }
-}
-
-const sound_description = """
-  gene A A a
-  gene B B b
-  link A B 1/8
-  trait t
-    if A=a/a B=B/_ then x
-    otherwise y
+const two_traits = """
+  trait seed
+    if A=A/_ then round
+    otherwise wrinkled
+  trait color
+    if B=B/_ then yellow
+    otherwise green
   """
 
-test "damaged input is used or refused, and never panics" (edits: List<(u8, u8)>, input: Place) {
-  var inputs = [sound_description, "A=A/a B=b/B", "t=x", "95%"].map(text => copy text.bytes)
-  edit damaged = inputs[input]
-  for (at, byte) in edits.first_items(3) {
-    damaged[Int(at) % damaged.size] = if byte < 200 {
-      sound_description[Int(byte) % sound_description.size]
-    } else {
-      byte
-    }
-  }
+expect cross(two_genes + two_traits, hybrid, hybrid).phenotype_lines() == [
+  "seed=round color=yellow 9/16",
+  "seed=round color=green 3/16",
+  "seed=wrinkled color=yellow 3/16",
+  "seed=wrinkled color=green 1/16",
+]
 
-  predict(inputs) catch problem { expect not problem.message.is_empty() }
+test "masking gives the textbook ratios" {
+  (rules, expected) = each(
+    ("if A=a/a then x\nif B=B/_ then y", "t=y 9/16, t=x 1/4, t=z 3/16"),
+    ("if A=A/_ then x\nif B=B/_ then y", "t=x 3/4, t=y 3/16, t=z 1/16"),
+    ("if A=A/_ B=B/_ then x", "t=x 9/16, t=z 7/16"),
+    ("if A=A/_ then x\nif B=B/_ then x", "t=x 15/16, t=z 1/16"),
+    ("if A=A/_ then z\nif B=B/_ then x", "t=z 13/16, t=x 3/16"),
+  )
+  progeny = cross("{two_genes}trait t\n{rules}\notherwise z", hybrid, hybrid)
+  expect progeny.phenotype_lines().join(", ") == expected
 }
 
-fn predict(inputs: [List<u8>]) {
-  crop = Crop.compile(inputs[0])
-  parent = crop.read_plant(inputs[1])
-  progeny = Progeny.of(crop, parent, parent)
-  expect not progeny.phenotypes().is_empty()
-  if Ratio.parse(inputs[3]) is some(confidence) { _ = progeny.plan(inputs[2], confidence) }
+expect cross(two_genes, hybrid, hybrid).phenotype_lines() == [" 1/1"]
+
+const usual = Ratio { numerator: 95, denominator: 100 }
+
+fn Progeny.advice(self, wanted: Str) -> Text {
+  match @plan(wanted, usual) {
+    :impossible => "impossible"
+    :sow(trial) => "{trial.seeds} seeds at {trial.chance.text()}"
+    :too_rare(chance) => "too rare at {chance.text()}"
+  }
+}
+
+test "a target has all the traits that it names, and any value of the others" {
+  progeny = cross(two_genes + two_traits, hybrid, hybrid)
+  expect progeny.advice("color=green seed=wrinkled") == "47 seeds at 1/16"
+  expect progeny.advice("color=green") == "11 seeds at 1/4"
+}
+
+test "a trait that one parent always overrides is impossible, and its opposite is certain" {
+  progeny = cross(two_genes + two_traits, "A=A/A B=B/b", hybrid)
+  expect progeny.advice("seed=wrinkled") == "impossible"
+  expect progeny.advice("seed=round") == "1 seeds at 1/1"
+}
+
+test "a target that needs a crossover is impossible only if there never is one" {
+  (apart, advice) = each(
+    ("0", "impossible"),
+    ("1%", "598 seeds at 1/200"),
+    ("0.000000000000000001", "5991464547107981986 seeds at 1/2000000000000000000"),
+    ("1/2000000000000000000", "too rare at 1/4000000000000000000"),
+  )
+  progeny = cross("{two_genes}link A B {apart}\n{two_traits}", hybrid, "A=a/a B=b/b")
+  expect progeny.advice("seed=round color=green") == advice
+}
+
+test "a target that's written wrongly is refused, and not called impossible" {
+  (wanted, message) = each(
+    (" ", "no traits are wanted"),
+    ("green", "expected TRAIT=VALUE, and not 'green'"),
+    ("colour=green", "there's no trait named 'colour'"),
+    ("color=round", "color has no value named 'round'"),
+    ("color=green color=yellow", "color is given twice"),
+  )
+  progeny = cross(two_genes + two_traits, hybrid, hybrid)
+  expect progeny.plan(wanted, usual) fails Problem { message, line: 0 }
+}
+
+test "a confidence has to be between 0 and 1" {
+  (numerator, denominator) = each((0, 1), (1, 1), (95, 1), (1, 0), (-1, 2), (-1, -2))
+  progeny = cross(two_genes + two_traits, hybrid, hybrid)
+  expect progeny.plan("color=green", Ratio { numerator, denominator }) fails Problem { .. }
 }

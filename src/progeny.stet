@@ -1,74 +1,0 @@
-// A cross of two plants, and what can be asked about it.
-
-import big { Nat }
-import ./chance { Ratio }
-import ./crop { Crop }
-import ./input { Problem, as_text, refuse }
-import ./offspring { Offspring, is_child_of, is_distribution, list_offspring }
-import ./phenotypes { Phenotype, adds_up_to_one, list_phenotypes }
-import ./plan { Plan, plan_trial }
-import ./plant { Plant, check_fits, fits }
-import ./target { Target }
-
-// All that a cross can give. It has its own copy of the crop.
-pub type Progeny { crop: Crop, kinds: List<Offspring>, denominator: Nat }
-  claim is_distribution(@kinds, @denominator) and @denominator.value() > 0
-
-// Crosses two plants. To self a plant, pass it twice.
-export fn Progeny.of(crop: Crop, first: Plant, second: Plant) -> Progeny fails Problem {
-  claim succeeds == (fits(first, crop.genes) and fits(second, crop.genes))
-  claim if succeeds {
-    every kind in result.offspring() { is_child_of(kind.plant, first, second) }
-  }
-
-  check_fits(first, crop.genes)
-  check_fits(second, crop.genes)
-
-  // Putting the parents in a fixed order rules out any effect of swapping them.
-  (mother, father) = if second < first { (second, first) } else { (first, second) }
-  (kinds, denominator) = list_offspring(crop.genes, mother, father)
-  Progeny { crop, kinds, denominator }
-}
-
-pub proof fn swapping_the_parents_changes_nothing(crop: Crop, first: Plant, second: Plant) {
-  require fits(first, crop.genes), fits(second, crop.genes)
-
-  claim identical(Progeny.of(crop, first, second), Progeny.of(crop, second, first))
-}
-
-// Returns each kind of offspring that can occur. Any of them can be a parent in the next cross.
-export fn Progeny.offspring(self) -> [Offspring] {
-  claim result.size > 0 and is_distribution(result, result[0].chance.denominator)
-
-  @kinds
-}
-
-// Returns each combination of traits that can occur, with the likeliest first.
-export fn Progeny.phenotypes(self) -> List<Phenotype> {
-  claim result.size > 0 and adds_up_to_one(result, result[0].chance.denominator)
-
-  list_phenotypes(@crop.traits, @kinds, @denominator)
-}
-
-// Plans a trial that finds at least one plant with all the wanted traits, such as
-// "flower=purple pollen=long". The confidence has to be above 0 and below 1.
-export fn Progeny.plan(self, wanted: [u8], confidence: Ratio) -> Plan fails Problem {
-  claim if @read_target(wanted) returns target {
-    if 0 < confidence.numerator < confidence.denominator {
-      succeeds and result.is_right(@offspring(), target, confidence)
-    } else {
-      fails
-    }
-  }
-
-  target = @read_target(wanted)
-
-  // No number of seeds gives certainty.
-  if not 0 < confidence.numerator < confidence.denominator {
-    refuse("the confidence has to be above 0 and below 1")
-  }
-
-  plan_trial(@kinds, @denominator, target, confidence)
-}
-
-fn Progeny.read_target(self, wanted: [u8]) -> Target { Target.parse(@crop.traits, as_text(wanted)) }

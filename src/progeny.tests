@@ -1,132 +1,0 @@
-fn cross(description: Str, first: Str, second: Str) -> Progeny {
-  crop = Crop.compile(description)
-  Progeny.of(crop, crop.read_plant(first), crop.read_plant(second))
-}
-
-fn Progeny.offspring_lines(self) -> List<Text> {
-  @offspring().map(kind => "{@crop.write_plant(kind.plant)} {kind.chance.text()}")
-}
-
-expect cross("gene A A a", "A=A/a", "A=a/A").offspring_lines()
-  == ["A=A/A 1/4", "A=A/a 1/2", "A=a/a 1/4"]
-
-expect cross("gene S 1 2 3 4 5", "S=4/1", "S=2/5").offspring_lines()
-  == ["S=1/2 1/4", "S=1/5 1/4", "S=2/4 1/4", "S=4/5 1/4"]
-
-const two_genes = "gene A A a\ngene B B b\n"
-const hybrid = "A=A/a B=B/b"
-
-test "two unlinked genes give Mendel's nine kinds" {
-  lines = cross(two_genes + each("", "link A B 50%"), hybrid, hybrid).offspring_lines()
-  expect lines.size == 9
-  expect lines[4] == "A=A/a B=B/b 1/4"
-}
-
-test "linked genes give ten, since the double hybrids breed in two ways" {
-  lines = cross(two_genes + "link A B 10%", hybrid, hybrid).offspring_lines()
-  expect lines.size == 10
-  expect lines[4..6] == ["A=A/a B=B/b 81/200", "A=A/a B=b/B 1/200"]
-}
-
-expect cross(two_genes + "link A B 0%", hybrid, "A=a/a B=b/b").offspring_lines()
-  == ["A=A/a B=B/b 1/2", "A=a/a B=b/b 1/2"]
-
-test "an offspring can be the next parent" {
-  crop = Crop.compile(two_genes + "link A B 10%")
-  first = Progeny.of(crop, crop.read_plant("A=a/a B=B/B"), crop.read_plant("A=A/A B=b/b"))
-  second = Progeny.of(crop, first.offspring()[0].plant, crop.read_plant("A=a/a B=b/b"))
-  expect second.offspring().map(kind => kind.chance.text()) == ["1/20", "9/20", "9/20", "1/20"]
-}
-
-test "a parent from another crop is refused" {
-  crop = Crop.compile(two_genes)
-  ours = crop.read_plant(hybrid)
-  stranger = Crop.compile("gene A A a").read_plant("A=A/a")
-  expect Progeny.of(crop, ours, stranger) fails Problem { .. }
-  expect Progeny.of(crop, stranger, ours) fails Problem { .. }
-}
-
-fn Progeny.phenotype_lines(self) -> List<Text> {
-  @phenotypes().map(phenotype => "{phenotype.traits} {phenotype.chance.text()}")
-}
-
-const two_traits = """
-  trait seed
-    if A=A/_ then round
-    otherwise wrinkled
-  trait color
-    if B=B/_ then yellow
-    otherwise green
-  """
-
-expect cross(two_genes + two_traits, hybrid, hybrid).phenotype_lines() == [
-  "seed=round color=yellow 9/16",
-  "seed=round color=green 3/16",
-  "seed=wrinkled color=yellow 3/16",
-  "seed=wrinkled color=green 1/16",
-]
-
-test "masking gives the textbook ratios" {
-  (rules, expected) = each(
-    ("if A=a/a then x\nif B=B/_ then y", "t=y 9/16, t=x 1/4, t=z 3/16"),
-    ("if A=A/_ then x\nif B=B/_ then y", "t=x 3/4, t=y 3/16, t=z 1/16"),
-    ("if A=A/_ B=B/_ then x", "t=x 9/16, t=z 7/16"),
-    ("if A=A/_ then x\nif B=B/_ then x", "t=x 15/16, t=z 1/16"),
-    ("if A=A/_ then z\nif B=B/_ then x", "t=z 13/16, t=x 3/16"),
-  )
-  progeny = cross("{two_genes}trait t\n{rules}\notherwise z", hybrid, hybrid)
-  expect progeny.phenotype_lines().join(", ") == expected
-}
-
-expect cross(two_genes, hybrid, hybrid).phenotype_lines() == [" 1/1"]
-
-const usual = Ratio { numerator: 95, denominator: 100 }
-
-fn Progeny.advice(self, wanted: Str) -> Text {
-  match @plan(wanted, usual) {
-    :impossible => "impossible"
-    :sow(trial) => "{trial.seeds} seeds at {trial.chance.text()}"
-    :too_rare(chance) => "too rare at {chance.text()}"
-  }
-}
-
-test "a target has all the traits that it names, and any value of the others" {
-  progeny = cross(two_genes + two_traits, hybrid, hybrid)
-  expect progeny.advice("color=green seed=wrinkled") == "47 seeds at 1/16"
-  expect progeny.advice("color=green") == "11 seeds at 1/4"
-}
-
-test "a trait that one parent always overrides is impossible, and its opposite is certain" {
-  progeny = cross(two_genes + two_traits, "A=A/A B=B/b", hybrid)
-  expect progeny.advice("seed=wrinkled") == "impossible"
-  expect progeny.advice("seed=round") == "1 seeds at 1/1"
-}
-
-test "a target that needs a crossover is impossible only if there never is one" {
-  (apart, advice) = each(
-    ("0", "impossible"),
-    ("1%", "598 seeds at 1/200"),
-    ("0.000000000000000001", "5991464547107981986 seeds at 1/2000000000000000000"),
-    ("1/2000000000000000000", "too rare at 1/4000000000000000000"),
-  )
-  progeny = cross("{two_genes}link A B {apart}\n{two_traits}", hybrid, "A=a/a B=b/b")
-  expect progeny.advice("seed=round color=green") == advice
-}
-
-test "a target that's written wrongly is refused, and not called impossible" {
-  (wanted, message) = each(
-    (" ", "no traits are wanted"),
-    ("green", "expected TRAIT=VALUE, and not 'green'"),
-    ("colour=green", "there's no trait named 'colour'"),
-    ("color=round", "color has no value named 'round'"),
-    ("color=green color=yellow", "color is given twice"),
-  )
-  progeny = cross(two_genes + two_traits, hybrid, hybrid)
-  expect progeny.plan(wanted, usual) fails Problem { message, line: 0 }
-}
-
-test "a confidence has to be between 0 and 1" {
-  (numerator, denominator) = each((0, 1), (1, 1), (95, 1), (1, 0), (-1, 2), (-1, -2))
-  progeny = cross(two_genes + two_traits, hybrid, hybrid)
-  expect progeny.plan("color=green", Ratio { numerator, denominator }) fails Problem { .. }
-}
