@@ -13,10 +13,13 @@ pub data Offspring { plant: Plant, chance: Fraction }
 // Says that the child has every gene, with one version of it from each parent.
 pub spec fn is_child_of(child: Plant, first: Plant, second: Plant) -> Bool {
   child.pairs.size == first.pairs.size == second.pairs.size and every at, pair in child.pairs {
-    (first.pairs[at].has(pair.left) and second.pairs[at].has(pair.right))
-      or (second.pairs[at].has(pair.left) and first.pairs[at].has(pair.right))
+    (carries(first.pairs[at], pair.left) and carries(second.pairs[at], pair.right))
+      or (carries(second.pairs[at], pair.left) and carries(first.pairs[at], pair.right))
   }
 }
+
+// This isn't `Pair.has`, so that a slip in that code can't change the claims too.
+spec fn carries(pair: Pair, version: Int) -> Bool { version == pair.left or version == pair.right }
 
 // Says that the chances are above zero, share this denominator, and add up to one.
 pub spec fn is_distribution(offspring: [Offspring], denominator: Nat) -> Bool {
