@@ -60,14 +60,14 @@ dist/c/odds.h documents each call, and [predict.c](hosts/c/predict.c) uses them 
 Bad input gives a result whose `failed` has a message, and for a crop a line number. Free that with
 `odds_drop_Problem`. Threads may share a crop or a progeny. The largest cross has a million kinds of
 offspring, and takes a few seconds and about 1.1 GB. Running out of memory ends the process, unless the
-call is inside `odds_TRY`.
+call is inside `odds_TRY`. Leave a call a little over 1 MiB of stack.
 
 ## What's proved
 
 These hold for every call that returns.
 
 - The offspring's chances are each above zero, and add up to exactly one. So do the phenotypes'.
-- Any two plants that fit the crop can be crossed, and swapping them changes nothing.
+- Swapping the parents changes nothing.
 - At every gene, each offspring has one version from each parent, and so none that neither has.
 - A plan says `impossible` exactly when none of the listed offspring meets the target. Otherwise its
   chance is the sum of those that do. Reading the target, and deciding who meets it, are only tested.
@@ -78,7 +78,7 @@ These hold for every call that returns.
 
 - That each offspring's and phenotype's own chance follows the links and the masking rules. The tests
   compare them with textbook ratios, and with a plain model on generated crosses.
-- Reading and writing text, including putting a fraction in lowest terms.
+- Reading and writing text, putting a fraction in lowest terms, and checking that a plant fits its crop.
 - That calls end, and that bad input never panics. The library's indexes and sums are proved to be in
-  range, but four assumptions, such as that a divisor isn't zero, are checked as it runs.
+  range, but a few assumptions, such as that a divisor isn't zero, are checked as it runs.
 - The C interface and the small caller, which test/hosts.sh runs under sanitizers.
