@@ -130,3 +130,30 @@ test "a confidence has to be between 0 and 1" {
   progeny = cross(two_genes + two_traits, hybrid, hybrid)
   expect progeny.plan("color=green", Ratio { numerator, denominator }) fails Problem { .. }
 }
+
+// The fractions, doubles and seed counts were worked out with Python's exact fractions and
+// decimals.
+test "ten linked genes give chances of over 64 bits, in full" {
+  var description = "gene G0 A a\n", parent = "G0=A/a", unchanged = "G0=A/A", zigzag = "G0=A/A"
+  for before, thousandths in [13, 27, 41, 79, 123, 171, 233, 317, 499] {
+    gene = "G{before + 1}"
+    description += "gene {gene} A a\nlink G{before} {gene} {thousandths}/1000\n"
+    parent += " {gene}=A/a"
+    unchanged += " {gene}=A/A"
+    zigzag += " {gene}={if before % 2 == 0 { "a/a" } else { "A/A" }}"
+  }
+
+  description += "trait t\nif {unchanged} then unchanged\nif {zigzag} then zigzag\notherwise mixed"
+  progeny = cross(description, parent, parent)
+  out_of = "4" + "0".repeat(54)
+  no_crossover = "26195837965800767521513251809381877144024298050317649/{out_of}"
+  every_crossover = "776729912212924625825707371830243649/{out_of}"
+
+  expect progeny.offspring()[0].chance.text() == no_crossover
+  expect progeny.offspring()[0].chance.to_float() == 0.006548959491450192
+  rarest = progeny.phenotypes()[2]
+  expect rarest.traits == "t=zigzag" and rarest.chance.text() == every_crossover
+  expect rarest.chance.to_float() == 1.9418247805323116e-19
+  expect progeny.advice("t=unchanged") == "456 seeds at {no_crossover}"
+  expect progeny.advice("t=zigzag") == "too rare at {every_crossover}"
+}

@@ -21,3 +21,46 @@ fn fraction(numerator: u64, denominator: u64) -> Fraction {
 expect fraction(18, 32).text() == "9/16"
 expect fraction(4, 4).text() == "1/1"
 expect fraction(18, 32).to_float() == 0.5625
+
+fn raised(base: u64, exponent: Size) -> Nat { Nat.from_u64(base).pow(exponent) }
+
+// The digits and doubles from here on were worked out with Python's exact fractions.
+test "a fraction that's over 64 bits in lowest terms keeps every digit" {
+  common = each(raised(1, 1), raised(2, 64), raised(21, 30), raised(10, 400))
+  long = Fraction { numerator: raised(3, 50).mul(common), denominator: raised(7, 40).mul(common) }
+  expect long.text() == "717897987691852588770249/6366805760909027985741435139224001"
+  expect long.to_float() == 1.1275638281594975e-10
+}
+
+test "the zeros inside a long number are written" {
+  zeros = each(18, 19, 20, 37, 38, 39, 340)
+  denominator = raised(10, zeros + 1).add(Nat.from_u64(1))
+  expect Fraction { numerator: raised(10, zeros), denominator }.text()
+    == "1{"0".repeat(zeros)}/1{"0".repeat(zeros)}1"
+}
+
+// Running Euclid's algorithm backward from 0/1 gives two numbers with no common factor.
+test "any common factor is taken out" (quotients: List<u64>, factor: List<u64>) {
+  var above = Nat.zero(), below = Nat.from_u64(1)
+  for quotient in quotients.first_items(18) {
+    (above, below) = (copy below, below.mul(Nat.from_u64(quotient)).add(below).add(above))
+  }
+
+  common = Nat.from_limbs(factor.first_items(18)).add(Nat.from_u64(1))
+  expect Fraction { numerator: above.mul(common), denominator: below.mul(common) }.text()
+    == "{above}/{below}"
+}
+
+test "a double is rounded once, by all of the fraction's bits" {
+  // This is halfway between 0.5 and the next double.
+  tie = Fraction { numerator: raised(2, 199).add(raised(2, 146)), denominator: raised(2, 200) }
+  expect tie.to_float() == 0.5
+  expect Fraction { ..tie, numerator: tie.numerator.add(Nat.from_u64(1)) }.to_float()
+    == 0.5000000000000001
+}
+
+test "a chance that's too small for a double gives zero" {
+  (exponent, nearest) = each((1022, 2.2250738585072014e-308), (1074, 5.0e-324), (1136, 0.0))
+  expect Fraction { numerator: Nat.from_u64(1), denominator: raised(2, exponent) }.to_float()
+    == nearest
+}
