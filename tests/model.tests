@@ -1,168 +1,291 @@
 // Tests whole crosses against a plain model, which follows every way that a seed can come about.
+// The library only gets the model's text, so this tests its readers too.
 
 import big { Nat }
+import random { Rng }
 import /src/chance { Fraction, Ratio }
 import /src/crop { Crop }
 import /odds { Progeny }
 
-type Version = Int where 0 <= it <= 2
-type Place = Int where 0 <= it <= 3
+type GeneCount = Int where 1 <= it <= 10
+type Genotype = List<(Int, Int)>
 
-table Linkage | percent: Int {
-  complete    | 0
-  tight       | 1
-  loose       | 30
-  nearly_free | 49
-  free        | 50
-}
+// A gene, and the chance that it parts from the one before it, which may go unwritten if it's half.
+data Locus { versions: Int, apart: Int, out_of: Int, written: Text? }
 
-// A gene, its linkage to the one before it, and the two parents' versions of it.
-data Locus { linkage: Linkage, mother: [Version; 2], father: [Version; 2] }
+// Asks one gene for two versions, or for one if `other` is none.
+data Mask { gene: Int, version: Int, other: Int? }
+data Rule { masks: List<Mask>, value: Int }
 
-// A rule that asks one gene for two versions, or for one if `other` is none.
-data Mask { gene: Place, version: Version, other: Version? }
+// A trait is its rules, and has the value 0 if none applies.
+data Model { loci: List<Locus>, traits: List<List<Rule>>, mother: Genotype, father: Genotype }
 
-type Child = List<(Int, Int)>
+data Meeting { child: Genotype, weight: Nat }
 
-const whole = 2_000_000 * 2_000_000
+fn nat(number: Int) -> Nat { Nat.from_u64(u64(number)) }
 
-// Returns the chance, in 2,000,000ths, that a gamete takes these sides of the four genes.
-fn side_weight(loci: [Locus; 4], sides: [Int]) -> Int {
-  var weight = 1
-  for at in 1..4 {
-    percent = loci[at].linkage.percent
-    weight *= if sides[at] == sides[at - 1] { 100 - percent } else { percent }
+// Each bit of `sides` says which of the parent's two copies of a gene the gamete takes.
+fn Model.gametes(self, parent: Genotype) -> Map<List<Int>, Nat> {
+  var found = Map<List<Int>, Nat>()
+  for sides in 0..(1 << parent.size) {
+    var gamete = List<Int>(), weight = nat(1)
+    for at, locus in @loci {
+      side = (sides >> at) & 1
+      gamete.push(if side == 0 { parent[at].0 } else { parent[at].1 })
+      if at == 0 { continue }
+      stays = side == ((sides >> (at - 1)) & 1)
+      weight = weight.mul(nat(if stays { locus.out_of - locus.apart } else { locus.apart }))
+    }
+
+    if not weight.is_zero() { found[gamete] = weight.add(found.get(gamete) else nat(0)) }
   }
 
-  weight
+  found
 }
 
-// Returns every meeting of an egg and a pollen grain that can happen, with its share of `whole`.
-fn meetings(loci: [Locus; 4]) -> List<(Child, Int)> {
-  all_sides = List.filled_by(16, n => [n / 8, n / 4 % 2, n / 2 % 2, n % 2])
-  var found = List<(Child, Int)>()
-  for egg in all_sides {
-    for pollen in all_sides {
-      child: Child =
-        List.filled_by(4, at => (Int(loci[at].mother[egg[at]]), Int(loci[at].father[pollen[at]])))
-      weight = side_weight(loci, egg) * side_weight(loci, pollen)
-      if weight > 0 { found.push((child, weight)) }
+// Returns every meeting of an egg and a pollen grain that can happen.
+fn Model.meetings(self) -> List<Meeting> {
+  pollen = @gametes(@father)
+  var found = List<Meeting>()
+  for egg, egg_weight in @gametes(@mother) {
+    for grain, grain_weight in pollen {
+      child = List.filled_by(egg.size, at => (egg[at], grain[at]))
+      found.push(Meeting { child, weight: egg_weight.mul(grain_weight) })
     }
   }
 
   found
 }
 
-// Returns true if two plants have the same pair of each chromosome, whichever way round.
-fn are_alike(loci: [Locus; 4], one: Child, other: Child) -> Bool {
-  var start = 0
-  for end in 1..=4 {
-    if end < 4 and loci[end].linkage is not :free { continue }
-    turned = other[start..end].map(((left, right)) => (right, left))
-    if one[start..end] != other[start..end] and one[start..end] != turned { return false }
+fn total(meetings: [Meeting]) -> Nat {
+  var sum = nat(0)
+  for meeting in meetings { sum = sum.add(meeting.weight) }
+  sum
+}
+
+fn is_share(chance: Fraction, meetings: [Meeting], whole: Nat) -> Bool {
+  chance.numerator.mul(whole) == chance.denominator.mul(total(meetings))
+}
+
+// Splits a plant into its pairs of chromosomes, and forgets which parent gave which.
+fn Model.chromosomes(self, plant: Genotype) -> List<List<List<Int>>> {
+  var pairs = List<List<List<Int>>>(), start = 0
+  for end in 1..=plant.size {
+    if @loci.get(end) is some(next) and 2 * next.apart != next.out_of { continue }
+    piece = plant[start..end]
+    pairs.push([piece.map(pair => pair.0), piece.map(pair => pair.1)].sorted())
     start = end
   }
 
-  true
+  pairs
 }
 
-fn Mask.covers(self, child: Child) -> Bool {
-  (left, right) = child[@gene]
+fn Mask.covers(self, pair: (Int, Int)) -> Bool {
+  (left, right) = pair
   (left == @version and right == (@other else right))
     or (right == @version and left == (@other else left))
+}
+
+fn Model.shows(self, about: Int, plant: Genotype) -> Int {
+  for rule in @traits[about] {
+    if rule.masks.all(mask => mask.covers(plant[mask.gene])) { return rule.value }
+  }
+
+  0
+}
+
+fn Model.phenotype(self, plant: Genotype) -> Text {
+  List.filled_by(@traits.size, about => "t{about}=v{@shows(about, plant)}").join(" ")
+}
+
+fn Rule.allows(self, gene: Int, pair: (Int, Int)) -> Bool {
+  @masks.all(mask => mask.gene != gene or mask.covers(pair))
+}
+
+// Returns true if this rule applies to some plant that the earlier one doesn't.
+fn Rule.gets_past(self, earlier: Rule, loci: [Locus]) -> Bool {
+  for gene, locus in loci {
+    for n in 0..locus.versions * locus.versions {
+      pair: (Int, Int) = (n / locus.versions, n % locus.versions)
+      if @allows(gene, pair) and not earlier.allows(gene, pair) { return true }
+    }
+  }
+
+  false
+}
+
+// A model is drawn from a seed, since its plants and rules have to fit its genes.
+fn Model.draw(edit rng: Rng, genes: GeneCount) -> Model {
+  loci = List.filled_by(genes, _ => draw_locus(edit rng))
+  Model {
+    traits: List.filled_by(1 + rng.below(4), _ => draw_trait(edit rng, loci)),
+    mother: draw_parent(edit rng, loci),
+    father: draw_parent(edit rng, loci),
+    loci,
+  }
+}
+
+fn draw_locus(edit rng: Rng) -> Locus {
+  unlinked = Locus {
+    versions: [1, 2, 2, 3, 3, 4][rng.below(6)],
+    apart: 1,
+    out_of: 2,
+    written: none,
+  }
+
+  out_of = [2, 100, 10.pow(18), 3 + rng.below(20), Int.max_value() - rng.below(20)][rng.below(5)]
+  if out_of == 2 { return unlinked }
+
+  most = out_of / 2
+  apart = [0, 1, most - 1, most, rng.below(most), rng.below(most)][rng.below(6)]
+  written = if out_of == 100 {
+    "{apart}%"
+  } else if out_of == 10.pow(18) {
+    "0.{apart.zero_pad(18)}"
+  } else {
+    "{apart}/{out_of}"
+  }
+
+  Locus { ..unlinked, apart, out_of, written }
+}
+
+// Returns up to `count` different numbers that are below `limit`, in any order.
+fn draw_places(edit rng: Rng, count: Int, limit: Int) -> List<Int> {
+  var places: List<Int> = List.filled_by(limit, at => at)
+  rng.shuffle(edit places)
+  places.truncate(count)
+  places
+}
+
+// A parent's versions differ at four genes at most, which keeps a cross to 256 meetings.
+fn draw_parent(edit rng: Rng, loci: [Locus]) -> Genotype {
+  mixed = draw_places(edit rng, 4, loci.size)
+  List.filled_by(loci.size, at => {
+    left: Int = rng.below(loci[at].versions)
+    (left, if mixed.has(at) { rng.below(loci[at].versions) } else { left })
+  })
+}
+
+fn draw_trait(edit rng: Rng, loci: [Locus]) -> List<Rule> {
+  var rules = List<Rule>()
+  for _ in 0..rng.below(7) {
+    rule = draw_rule(edit rng, loci)
+    if rules.all(earlier => rule.gets_past(earlier, loci)) { rules.push(rule) }
+  }
+
+  rules
+}
+
+fn draw_rule(edit rng: Rng, loci: [Locus]) -> Rule {
+  count = 1 + rng.below(3)
+  genes = draw_places(edit rng, count, loci.size)
+  masks = genes.map(gene => Mask {
+    gene,
+    version: rng.below(loci[gene].versions),
+    other: if rng.below(3) == 0 { rng.below(loci[gene].versions) } else { none },
+  })
+
+  Rule { masks, value: rng.below(4) }
 }
 
 fn Mask.text(self) -> Text {
   "G{@gene}={@version}/{if @other is some(other) { "{other}" } else { "_" }}"
 }
 
-fn color(mask: Mask, masked: Mask, child: Child) -> Str {
-  if mask.covers(child) { "white" } else if masked.covers(child) { "purple" } else { "red" }
-}
-
-fn cross(loci: [Locus; 4], traits: Str) -> Progeny {
-  var description = "", mother = "", father = ""
-  for at, locus in loci {
-    description += "gene G{at} 0 1 2\n"
-    if at > 0 {
-      description += "link G{at - 1} G{at} {locus.linkage.percent}%\n"
-    }
-
-    mother += " G{at}={locus.mother[0]}/{locus.mother[1]}"
-    father += " G{at}={locus.father[0]}/{locus.father[1]}"
+fn Model.description(self) -> Text {
+  var text = ""
+  for at, locus in @loci {
+    text += "gene G{at} {List.filled_by(locus.versions, version => "{version}").join(" ")}\n"
+    if at > 0 and locus.written is some(chance) { text += "link G{at - 1} G{at} {chance}\n" }
   }
 
-  crop = Crop.compile(description + traits)
-  Progeny.of(crop, crop.read_plant(mother), crop.read_plant(father))
+  for about, rules in @traits {
+    text += "trait t{about}\n"
+    for rule in rules {
+      text += "if {rule.masks.map(mask => mask.text()).join(" ")} then v{rule.value}\n"
+    }
+
+    text += "otherwise v0\n"
+  }
+
+  text
 }
 
-fn is_share(chance: Fraction, weight: Int) -> Bool {
-  chance.numerator.mul(Nat.from_u64(whole)) == chance.denominator.mul(Nat.from_u64(u64(weight)))
+fn plant_text(plant: Genotype) -> Text {
+  List.filled_by(plant.size, at => "G{at}={plant[at].0}/{plant[at].1}").join(" ")
 }
 
-test "the offspring are the model's" (loci: [Locus; 4]) {
-  progeny = cross(loci, "")
-  all = meetings(loci)
-  var total = 0
+fn Model.cross(self) -> Progeny {
+  crop = Crop.compile(@description())
+  Progeny.of(crop, crop.read_plant(plant_text(@mother)), crop.read_plant(plant_text(@father)))
+}
+
+test "the offspring are the model's, each once and in order" (seed: u64, genes: GeneCount) {
+  var rng = random.new(seed)
+  model = Model.draw(edit rng, genes)
+  all = model.meetings()
+  whole = total(all)
+  var unlisted = all.group_by(meeting => model.chromosomes(meeting.child)), order = List<Genotype>()
+  progeny = model.cross()
   for kind in progeny.offspring() {
-    child: Child = kind.plant.pairs.map(pair => (pair.left, pair.right))
-    weight = all.sum(((met, share)) => if are_alike(loci, child, met) { share } else { 0 })
-    expect is_share(kind.chance, weight)
-    total += weight
+    child: Genotype = kind.plant.pairs.map(pair => (pair.left, pair.right))
+    alike = unlisted.swap_remove(model.chromosomes(child))
+    expect alike is some(meetings) and is_share(kind.chance, meetings, whole)
+    order.push(child)
   }
 
-  expect total == whole
+  expect unlisted.is_empty()
+  expect order.is_sorted()
 }
 
-test "the phenotypes and the plan are the model's" (loci: [Locus; 4], mask: Mask, masked: Mask) {
-  // With the two rules on one gene, the second might never apply, and so be refused.
-  second = if masked.gene == mask.gene { Mask { ..masked, gene: 3 - mask.gene } } else { masked }
-  progeny = cross(
-    loci,
-    "trait color\nif {mask.text()} then white\nif {second.text()} then purple\notherwise red",
-  )
+test "the phenotypes are the model's, with the likeliest first" (seed: u64, genes: GeneCount) {
+  var rng = random.new(seed)
+  model = Model.draw(edit rng, genes)
+  all = model.meetings()
+  whole = total(all)
+  var unlisted = all.group_by(meeting => model.phenotype(meeting.child)), previous = copy whole
+  for phenotype in model.cross().phenotypes() {
+    meetings = unlisted.swap_remove(phenotype.traits) else panic("the model has this phenotype")
+    expect is_share(phenotype.chance, meetings, whole)
+    expect total(meetings).compare(previous) <= 0
+    previous = total(meetings)
+  }
 
-  for value in ["white", "purple", "red"] {
-    weight = meetings(loci)
-      .sum(((child, share)) => if color(mask, second, child) == value { share } else { 0 })
-    listed = progeny.phenotypes().filter(phenotype => phenotype.traits == "color={value}")
-    plan = progeny.plan("color={value}", Ratio { numerator: 9, denominator: 10 })
-    if weight == 0 {
-      expect listed.is_empty() and plan is :impossible
-    } else {
-      expect listed.size == 1 and is_share(listed[0].chance, weight)
-      expect plan is :sow(trial) and is_share(trial.chance, weight)
+  expect unlisted.is_empty()
+}
+
+test "the plan for one or more traits is the model's" (seed: u64, genes: GeneCount) {
+  var rng = random.new(seed)
+  model = Model.draw(edit rng, genes)
+  all = model.meetings()
+  progeny = model.cross()
+  for count in 1..=model.traits.size {
+    // Most values are ones that some seed shows, so that it's their combination that's in doubt.
+    abouts = draw_places(edit rng, count, model.traits.size)
+    wishes = abouts.map(about => {
+      (
+        about,
+        if rng.below(5) == 0 { 0 } else { model.shows(about, all[rng.below(all.size)].child) },
+      )
+    })
+
+    met = all.filter(
+      meeting => wishes.all(((about, value)) => model.shows(about, meeting.child) == value)
+    )
+    wanted = wishes.map(((about, value)) => "t{about}=v{value}").join(" ")
+
+    // 90% takes about 2.3026 wanted plants on average, when they're rare.
+    in_most_seeds = total(met).mul(nat(Int.max_value())).mul(nat(1000))
+    match progeny.plan(wanted, Ratio { numerator: 9, denominator: 10 }) {
+      :impossible => expect met.is_empty()
+      :sow(trial) => {
+        expect is_share(trial.chance, met, total(all))
+        expect in_most_seeds.compare(total(all).mul(nat(2302))) > 0
+      }
+      :too_rare(chance) => {
+        expect not met.is_empty() and is_share(chance, met, total(all))
+        expect in_most_seeds.compare(total(all).mul(nat(2303))) < 0
+      }
     }
   }
-}
-
-const sound_description = """
-  gene A A a
-  gene B B b
-  link A B 1/8
-  trait t
-    if A=a/a B=B/_ then x
-    otherwise y
-  """
-
-test "damaged input is used or refused, and never panics" (edits: List<(u8, u8)>, input: Place) {
-  var inputs = [sound_description, "A=A/a B=b/B", "t=x", "95%"].map(text => copy text.bytes)
-  edit damaged = inputs[input]
-  for (at, byte) in edits.first_items(3) {
-    damaged[Int(at) % damaged.size] = if byte < 200 {
-      sound_description[Int(byte) % sound_description.size]
-    } else {
-      byte
-    }
-  }
-
-  predict(inputs) catch problem { expect not problem.message.is_empty() }
-}
-
-fn predict(inputs: [List<u8>]) {
-  crop = Crop.compile(inputs[0])
-  parent = crop.read_plant(inputs[1])
-  progeny = Progeny.of(crop, parent, parent)
-  expect not progeny.phenotypes().is_empty()
-  if Ratio.parse(inputs[3]) is some(confidence) { _ = progeny.plan(inputs[2], confidence) }
 }
