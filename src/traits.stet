@@ -27,8 +27,13 @@ fn Rule.applies_to(self, plant: Plant) -> Bool {
   })
 }
 
-fn Rule.always_masks(self, later: Rule) -> Bool {
-  @conditions.all(wider => later.conditions.any(condition => condition.implies(wider)))
+fn Rule.always_masks(self, later: Rule, genes: [Gene]) -> Bool {
+  @conditions.all(wider => {
+    gene = genes.get(wider.gene) else panic("a rule only asks about its crop's genes")
+
+    // Every plant meets a condition on a gene that has only one version.
+    gene.versions.size == 1 or later.conditions.any(condition => condition.implies(wider))
+  })
 }
 
 pub data Trait { name: Text, rules: List<Rule>, otherwise: Text }
@@ -67,7 +72,7 @@ pub fn add_rule(edit rules: List<Rule>, genes: [Gene], words: [Str]) {
 
   // Rules in the wrong order would have a trait that can be bred reported as impossible.
   rule = Rule { conditions, value }
-  if rules.any(earlier => earlier.always_masks(rule)) {
+  if rules.any(earlier => earlier.always_masks(rule, genes)) {
     refuse("this rule can never apply, because an earlier one always masks it")
   }
 

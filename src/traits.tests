@@ -42,3 +42,10 @@ test "a rule is refused exactly when the one before it leaves it no plants" {
     expect with_rules("{earlier}\n{later}") fails Problem { line: 5, message: _ }
   }
 }
+
+test "a gene with only one version can't tell two rules apart" {
+  (earlier, later) = each(("F=+/_", "P=p/p"), ("F=+/+", "F=+/_"), ("F=+/+ P=p/_", "P=p/p"))
+  expect Crop.compile(
+    "gene F +\ngene P P p\ntrait t\nif {earlier} then x\nif {later} then y\notherwise z"
+  ) fails Problem { line: 5, message: _ }
+}

@@ -5,6 +5,7 @@ import big { Nat }
 import random { Rng }
 import /src/chance { Fraction, Ratio }
 import /src/crop { Crop }
+import /src/input { Problem }
 import /odds { Progeny }
 
 type GeneCount = Int where 1 <= it <= 10
@@ -286,6 +287,22 @@ test "the plan for one or more traits is the model's" (seed: u64, genes: GeneCou
         expect not met.is_empty() and is_share(chance, met, total(all))
         expect in_most_seeds.compare(total(all).mul(nat(2303))) < 0
       }
+    }
+  }
+}
+
+test "a rule is refused exactly when one earlier rule always masks it" (seed: u64) {
+  var rng = random.new(seed)
+  var model = Model.draw(edit rng, each(1, 2, 3))
+  earlier = copy model.traits[0]
+  rule = draw_rule(edit rng, model.loci)
+  model.traits[0].push(rule)
+  if earlier.all(other => rule.gets_past(other, model.loci)) {
+    expect Crop.compile(model.description()) succeeds
+  } else {
+    expect Crop.compile(model.description()) fails Problem {
+      message: "this rule can never apply, because an earlier one always masks it",
+      line: _,
     }
   }
 }
