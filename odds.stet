@@ -10,7 +10,7 @@ import ./src/input { Problem, as_text, refuse }
 import ./src/offspring { Offspring, is_child_of, is_distribution, list_offspring }
 import ./src/phenotypes { Phenotype, adds_up_to_one, list_phenotypes }
 import ./src/plan { Plan, plan_trial }
-import ./src/plant { Plant, check_fits, fits }
+import ./src/plant { Plant, check_fits, is_plant_of }
 import ./src/target { Target }
 
 // All that a cross can give. It has its own copy of the crop.
@@ -19,7 +19,7 @@ pub type Progeny { crop: Crop, kinds: List<Offspring>, denominator: Nat }
 
 // Crosses two plants. To self a plant, pass it twice.
 export fn Progeny.of(crop: Crop, first: Plant, second: Plant) -> Progeny fails Problem {
-  claim succeeds == (fits(first, crop.genes) and fits(second, crop.genes))
+  claim succeeds == (is_plant_of(first, crop.genes) and is_plant_of(second, crop.genes))
   claim if succeeds {
     every kind in result.offspring() { is_child_of(kind.plant, first, second) }
   }
@@ -34,7 +34,7 @@ export fn Progeny.of(crop: Crop, first: Plant, second: Plant) -> Progeny fails P
 }
 
 pub proof fn swapping_the_parents_changes_nothing(crop: Crop, first: Plant, second: Plant) {
-  require fits(first, crop.genes), fits(second, crop.genes)
+  require is_plant_of(first, crop.genes), is_plant_of(second, crop.genes)
 
   claim identical(Progeny.of(crop, first, second), Progeny.of(crop, second, first))
 }

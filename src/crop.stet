@@ -2,7 +2,7 @@
 
 import ./gene_map { Gene, add_gene, add_link }
 import ./input { Problem, as_text, check_name, refuse }
-import ./plant { Plant, read_plant, write_plant }
+import ./plant { Plant, is_plant_of, read_plant, write_plant }
 import ./traits { Rule, Trait, add_rule }
 
 // A compiled gene map, with its trait rules.
@@ -68,6 +68,8 @@ fn Draft.end_trait(edit self, words: [Str]) {
 // Reads a plant such as "Color=C/c Pollen=l/L". Of linked genes, the versions before the slashes
 // are on one chromosome, and those after them on the other.
 export fn Crop.read_plant(self, text: [u8]) -> Plant fails Problem {
+  claim if succeeds { is_plant_of(result, @genes) }
+
   read_plant(@genes, as_text(text))
 }
 

@@ -21,7 +21,17 @@ pub data Plant { pairs: List<Pair> }
 
 Plant is Ordered
 
-pub fn fits(plant: Plant, genes: [Gene]) -> Bool {
+// Says that the plant has each of these genes and no other, with two of that gene's versions. This
+// isn't `fits`, so that a slip in that code can't change the claims too.
+pub spec fn is_plant_of(plant: Plant, genes: [Gene]) -> Bool {
+  plant.pairs.size == genes.size and every at, gene in genes { is_pair_of(plant.pairs[at], gene) }
+}
+
+spec fn is_pair_of(pair: Pair, gene: Gene) -> Bool {
+  gene.versions.get(pair.left) is not none and gene.versions.get(pair.right) is not none
+}
+
+fn fits(plant: Plant, genes: [Gene]) -> Bool {
   plant.pairs.size == genes.size and every at, pair in plant.pairs {
     0 <= pair.left < genes[at].versions.size and 0 <= pair.right < genes[at].versions.size
   }
@@ -29,7 +39,7 @@ pub fn fits(plant: Plant, genes: [Gene]) -> Bool {
 
 // C can fill in a Plant itself, so each export that takes one checks it.
 pub fn check_fits(plant: Plant, genes: [Gene]) {
-  claim succeeds == fits(plant, genes)
+  claim succeeds == is_plant_of(plant, genes)
 
   if not fits(plant, genes) {
     refuse("the plant doesn't have this crop's genes and versions")
@@ -54,8 +64,14 @@ pub fn find_version(gene: Gene, name: Str) -> Int {
 
 // Reads a plant, which has to give every gene once, in any order.
 pub fn read_plant(genes: [Gene], text: Str) -> Plant {
+  claim if succeeds { is_plant_of(result, genes) }
+
   var given = Map<Int, Pair>()
   for word in text.words() {
+    invariant every place, known in genes {
+      if given.get(place) is some(pair) { is_pair_of(pair, known) }
+    }
+
     (at, left, right) = split_pair(genes, word)
     gene = genes[at]
     if given.has(at) { refuse("{gene.name} is given twice") }
@@ -64,6 +80,8 @@ pub fn read_plant(genes: [Gene], text: Str) -> Plant {
 
   var pairs = List<Pair>()
   for at, gene in genes {
+    invariant pairs.size == at and every done in 0..at { is_pair_of(pairs[done], genes[done]) }
+
     pairs.push(given.get(at) else refuse("{gene.name} isn't given"))
   }
 
