@@ -27,15 +27,11 @@ pub spec fn is_chance_of(chance: Fraction, offspring: [Offspring], target: Targe
 }
 
 spec fn weight_meeting(offspring: [Offspring], target: Target) -> Int {
-  offspring.sum(kind => if target.is_met_by(kind.plant) {
-    kind.chance.numerator.value()
-  } else {
-    0
-  })
+  offspring.sum(kind => if target.wants(kind.plant) { kind.chance.numerator.value() } else { 0 })
 }
 
 pub spec fn Plan.is_right(self, offspring: [Offspring], target: Target, confidence: Ratio) -> Bool {
-  is_possible = any kind in offspring { target.is_met_by(kind.plant) }
+  is_possible = any kind in offspring { target.wants(kind.plant) }
   match self {
     :impossible => not is_possible
     :sow(trial) => is_possible

@@ -2,6 +2,7 @@
 
 import ./gene_map { Gene }
 import ./input { refuse, check_name }
+import ./masking { applies, shown_value }
 import ./plant { Pair, Plant, find_version, split_pair }
 
 // Asks a gene for one version and any other, as in `Color=C/_`, or for two, as in `Color=c/c`.
@@ -21,6 +22,8 @@ fn Condition.implies(self, wider: Condition) -> Bool {
 pub data Rule { conditions: List<Condition>, value: Text }
 
 fn Rule.applies_to(self, plant: Plant) -> Bool {
+  claim result == applies(self, plant)
+
   @conditions.all(condition => {
     pair = plant.pairs.get(condition.gene) else panic("a plant has every gene of its crop")
     condition.accepts(pair)
@@ -44,6 +47,8 @@ pub fn Trait.has_value(self, value: Str) -> Bool {
 
 // The first rule that applies decides, and so it masks the genes that later rules ask about.
 pub fn Trait.value_in(self, plant: Plant) -> Str {
+  claim result.bytes == shown_value(self, plant)
+
   if @rules.first_where(rule => rule.applies_to(plant)) is some(rule) {
     rule.value
   } else {
