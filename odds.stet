@@ -8,7 +8,7 @@ import ./src/chance { Ratio }
 import ./src/crop { Crop }
 import ./src/input { Problem, as_text, refuse }
 import ./src/offspring { Offspring, is_child_of, is_distribution, list_offspring }
-import ./src/phenotypes { Phenotype, adds_up_to_one, list_phenotypes }
+import ./src/phenotypes { Phenotype, adds_up_to_one, is_grouping_of, list_phenotypes }
 import ./src/plan { Plan, plan_trial }
 import ./src/plant { Plant, check_fits, is_plant_of }
 import ./src/target { Target }
@@ -49,6 +49,7 @@ export fn Progeny.offspring(self) -> [Offspring] {
 // Returns each combination of traits that can occur, with the likeliest first.
 export fn Progeny.phenotypes(self) -> List<Phenotype> {
   claim result.size > 0 and adds_up_to_one(result, result[0].chance.denominator)
+  claim is_grouping_of(result, @offspring(), @crop.traits)
 
   list_phenotypes(@crop.traits, @kinds, @denominator)
 }

@@ -29,3 +29,8 @@ pub spec fn shown_value(about: Trait, plant: Plant) -> [u8] {
   at = about.rules.find_where(rule => applies(rule, plant)) else return about.otherwise.bytes
   about.rules[at].value.bytes
 }
+
+// Every trait that the plant shows, as in "flower=purple pollen=long".
+pub spec fn appearance(traits: [Trait], plant: Plant) -> [u8] {
+  traits.map(about => about.name.bytes + ['='] + shown_value(about, plant)).join(" ")
+}

@@ -2,9 +2,10 @@
 
 import big { Nat }
 import ./chance { Fraction }
+import ./masking { appearance }
 import ./offspring { Offspring, is_distribution }
 import ./plant { Plant }
-import ./tally { add_weight, total_weight }
+import ./tally { add_weight, total_weight, weight_in }
 import ./traits { Trait }
 
 // A value for every trait, as in "flower=purple pollen=long", and the chance that a seed shows
@@ -19,6 +20,30 @@ pub spec fn adds_up_to_one(phenotypes: [Phenotype], denominator: Nat) -> Bool {
     }
 }
 
+// Says that what each offspring shows is listed once, with the total of the offspring that show it.
+pub spec fn is_grouping_of(
+  phenotypes: [Phenotype],
+  offspring: [Offspring],
+  traits: [Trait],
+) -> Bool {
+  phenotypes.all_distinct(phenotype => phenotype.traits)
+    and (every kind in offspring {
+      any phenotype in phenotypes { phenotype.traits.bytes == appearance(traits, kind.plant) }
+    })
+    and every phenotype in phenotypes {
+      phenotype.chance.numerator.value()
+        == weight_showing(offspring, traits, phenotype.traits.bytes)
+    }
+}
+
+pub spec fn weight_showing(offspring: [Offspring], traits: [Trait], shown: [u8]) -> Int {
+  offspring.sum(kind => if appearance(traits, kind.plant) == shown {
+    kind.chance.numerator.value()
+  } else {
+    0
+  })
+}
+
 // Returns the phenotypes with the likeliest first. Ties keep the order of the offspring.
 pub fn list_phenotypes(
   traits: [Trait],
@@ -28,11 +53,19 @@ pub fn list_phenotypes(
   proved require is_distribution(offspring, denominator) and denominator.value() > 0
 
   claim adds_up_to_one(result, denominator)
+  claim is_grouping_of(result, offspring, traits)
 
   var tally = Map<Text, Nat>()
   for at, kind in offspring {
     invariant total_weight(tally) == offspring[..at].sum(done => done.chance.numerator.value())
     invariant every _, weight in tally { weight.value() > 0 }
+    invariant every shown: Text {
+      weight_in(tally, shown) == weight_showing(offspring[..at], traits, shown.bytes)
+    }
+
+    invariant every done in offspring[..at] {
+      any shown, _ in tally { shown.bytes == appearance(traits, done.plant) }
+    }
 
     add_weight(edit tally, describe(traits, kind.plant), kind.chance.numerator)
   }
@@ -49,5 +82,7 @@ pub fn list_phenotypes(
 }
 
 fn describe(traits: [Trait], plant: Plant) -> Text {
+  claim result.bytes == appearance(traits, plant)
+
   traits.map(each => "{each.name}={each.value_in(plant)}").join(" ")
 }

@@ -6,6 +6,10 @@ pub spec fn total_weight<K: Key>(tally: Map<K, Nat>) -> Int {
   tally.entry_list().sum(entry => entry.value.value())
 }
 
+pub spec fn weight_in<K: Key>(tally: Map<K, Nat>, outcome: K) -> Int {
+  if tally.get(outcome) is some(weight) { weight.value() } else { 0 }
+}
+
 pub fn add_weight<K: Key + Copy + Owned>(edit tally: Map<K, Nat>, take outcome: K, weight: Nat) {
   claim total_weight(tally) == total_weight(old tally) + weight.value()
 
