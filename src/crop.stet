@@ -1,17 +1,20 @@
 // Compiles the description of a crop.
 
-import ./gene_map { Gene, add_gene, add_link }
+import ./gene_map { Gene, add_gene, add_link, starts_unlinked }
 import ./input { Problem, as_text, check_name, refuse }
 import ./plant { Plant, is_plant_of, read_plant, write_plant }
 import ./traits { Rule, Trait, add_rule }
 
 // A compiled gene map, with its trait rules.
 pub type Crop { pub readonly genes: List<Gene>, pub readonly traits: List<Trait> }
+  claim starts_unlinked(@genes)
 
 // Compiles a description, in the format that README.md gives.
 export fn Crop.compile(description: [u8]) -> Crop fails Problem {
   var draft = Draft {}
   for index, text in as_text(description).lines() {
+    invariant starts_unlinked(draft.genes)
+
     line = index + 1
     draft.read_line(text, line) catch problem { fail Problem { ..problem, line } }
   }

@@ -6,7 +6,7 @@ fn gametes_of(links: Str, plant: Str) -> Text {
   crop = Crop.compile("gene A 0 1\ngene B 0 1\ngene C 0 1\n{links}")
   denominator = gamete_denominator(crop.genes)
   lines = gametes(crop.genes, crop.read_plant(plant)).map((gamete, numerator) => {
-    "{gamete[0]}{gamete[1]}{gamete[2]} {Fraction { numerator, denominator }.text()}"
+    "{gamete.versions.map(version => "{version}").join("")} {Fraction { numerator, denominator }.text()}"
   })
 
   lines.sorted().join(", ")

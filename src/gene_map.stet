@@ -18,6 +18,9 @@ pub data Gene { name: Text, versions: List<Text>, link: Gap? = none }
 // Returns the gap between this gene and the one before it.
 pub fn Gene.gap(self) -> Gap { @link else unlinked }
 
+// The first gene has no gene before it to be linked to.
+pub spec fn starts_unlinked(genes: [Gene]) -> Bool { genes.size == 0 or genes[0].link is none }
+
 pub fn find_gene(genes: [Gene], name: Str) -> Size {
   claim if succeeds { result < genes.size }
 

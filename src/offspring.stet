@@ -3,7 +3,7 @@
 import big { Nat }
 import ./chance { Fraction }
 import ./gametes { Gamete, comes_from, gamete_denominator, gametes, whole }
-import ./gene_map { Gene }
+import ./gene_map { Gene, starts_unlinked }
 import ./plant { Pair, Plant }
 import ./tally { add_weight, total_weight }
 
@@ -33,6 +33,7 @@ pub spec fn is_distribution(offspring: [Offspring], denominator: Nat) -> Bool {
 // share.
 pub fn list_offspring(genes: [Gene], mother: Plant, father: Plant) -> (List<Offspring>, Nat) {
   require mother.pairs.size == genes.size, father.pairs.size == genes.size
+  proved require starts_unlinked(genes)
 
   claim is_distribution(result.0, result.1) and result.1.value() > 0
   claim every kind in result.0 { is_child_of(kind.plant, mother, father) }
@@ -50,6 +51,7 @@ pub fn list_offspring(genes: [Gene], mother: Plant, father: Plant) -> (List<Offs
 
 fn tally_children(genes: [Gene], mother: Plant, father: Plant) -> Map<Plant, Nat> {
   require mother.pairs.size == genes.size, father.pairs.size == genes.size
+  proved require starts_unlinked(genes)
 
   claim total_weight(result) == whole(genes) * whole(genes)
   claim every child, weight in result { is_child_of(child, mother, father) and weight.value() > 0 }
@@ -71,7 +73,11 @@ fn tally_children(genes: [Gene], mother: Plant, father: Plant) -> Map<Plant, Nat
         is_child_of(child, mother, father) and weight.value() > 0
       }
 
-      add_weight(edit tally, fertilize(genes, egg.key, grain.key), egg.value.mul(grain.value))
+      add_weight(
+        edit tally,
+        fertilize(genes, egg.key.versions, grain.key.versions),
+        egg.value.mul(grain.value),
+      )
     }
   }
 
@@ -81,7 +87,7 @@ fn tally_children(genes: [Gene], mother: Plant, father: Plant) -> Map<Plant, Nat
 // Joins two gametes. It doesn't matter which parent a chromosome came from, so each group of linked
 // genes is turned to put the earlier version on the left, at the first gene whose versions differ.
 // Plants that would breed alike are then equal, and those that wouldn't are kept apart.
-fn fertilize(genes: [Gene], egg: Gamete, pollen: Gamete) -> Plant {
+fn fertilize(genes: [Gene], egg: [Int], pollen: [Int]) -> Plant {
   require egg.size == genes.size, pollen.size == genes.size
 
   claim result.pairs.size == genes.size
