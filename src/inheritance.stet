@@ -46,3 +46,33 @@ pub spec fn gamete_weight(gamete: Gamete, genes: [Gene], parent: Plant) -> Int {
   all_sides(genes.size)
     .sum(sides => if gamete_on(sides, parent) == gamete { sides_weight(sides, genes) } else { 0 })
 }
+
+// The plant that has the egg's versions on the left, and the pollen's on the right.
+pub spec fn joined(egg: Gamete, pollen: Gamete) -> Plant {
+  places = range_list(0, min(egg.versions.size, pollen.versions.size))
+  Plant { pairs: places.map(at => Pair { left: egg.versions[at], right: pollen.versions[at] }) }
+}
+
+// Numbers a gene's chromosome. A new one starts wherever changing sides is as likely as staying.
+pub spec fn chromosome(genes: [Gene], at: Int) -> Int {
+  if not 0 <= at < genes.size { return 0 }
+  is_new = gap_weight(genes[at], true) == gap_weight(genes[at], false)
+  chromosome(genes, at - 1) + if is_new { 1 } else { 0 }
+}
+
+// Says that two plants have the same chromosomes, whichever parent gave which. So any two genes of
+// one chromosome are either both as they are in the other plant, or both the other way round.
+pub spec fn is_same_kind(one: Plant, other: Plant, genes: [Gene]) -> Bool {
+  one.pairs.size == other.pairs.size == genes.size and every i in 0..genes.size {
+    every j in 0..genes.size {
+      if chromosome(genes, i) == chromosome(genes, j) {
+        (one.pairs[i] == other.pairs[i] and one.pairs[j] == other.pairs[j])
+          or (is_turned(one.pairs[i], other.pairs[i]) and is_turned(one.pairs[j], other.pairs[j]))
+      }
+    }
+  }
+}
+
+pub spec fn is_turned(one: Pair, other: Pair) -> Bool {
+  one.left == other.right and one.right == other.left
+}

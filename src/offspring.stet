@@ -1,9 +1,12 @@
 // The kinds of offspring that two plants have.
 
+part proofs/kinds
+
 import big { Nat }
 import ./chance { Fraction }
 import ./gametes { Gamete, comes_from, gamete_denominator, gametes, whole }
 import ./gene_map { Gene, starts_unlinked }
+import ./inheritance { chromosome, is_same_kind, is_turned, joined }
 import ./plant { Pair, Plant }
 import ./tally { add_weight, total_weight }
 
@@ -29,6 +32,12 @@ pub spec fn is_distribution(offspring: [Offspring], denominator: Nat) -> Bool {
     }
 }
 
+pub spec fn has_each_kind_once(offspring: [Offspring], genes: [Gene]) -> Bool {
+  every plant: Plant {
+    offspring.count(kind => is_same_kind(kind.plant, plant, genes)) <= 1
+  }
+}
+
 // Returns each kind of offspring once, sorted by plant, and the denominator that their chances
 // share.
 pub fn list_offspring(genes: [Gene], mother: Plant, father: Plant) -> (List<Offspring>, Nat) {
@@ -37,6 +46,7 @@ pub fn list_offspring(genes: [Gene], mother: Plant, father: Plant) -> (List<Offs
 
   claim is_distribution(result.0, result.1) and result.1.value() > 0
   claim every kind in result.0 { is_child_of(kind.plant, mother, father) }
+  claim has_each_kind_once(result.0, genes)
 
   one_parent = gamete_denominator(genes)
   denominator = one_parent.mul(one_parent)
@@ -46,6 +56,7 @@ pub fn list_offspring(genes: [Gene], mother: Plant, father: Plant) -> (List<Offs
 
   prove offspring.sum(kind => kind.chance.numerator.value()) == denominator.value()
   offspring.sort_with((one, other) => one.plant < other.plant)
+  proof standard_kinds_differ(offspring, genes)
   (offspring, denominator)
 }
 
@@ -54,7 +65,9 @@ fn tally_children(genes: [Gene], mother: Plant, father: Plant) -> Map<Plant, Nat
   proved require starts_unlinked(genes)
 
   claim total_weight(result) == whole(genes) * whole(genes)
-  claim every child, weight in result { is_child_of(child, mother, father) and weight.value() > 0 }
+  claim every child, weight in result {
+    is_child_of(child, mother, father) and is_standard(child.pairs, genes) and weight.value() > 0
+  }
 
   eggs = gametes(genes, mother).entry_list()
   pollen = gametes(genes, father).entry_list()
@@ -62,7 +75,7 @@ fn tally_children(genes: [Gene], mother: Plant, father: Plant) -> Map<Plant, Nat
   for i, egg in eggs {
     invariant total_weight(tally) == eggs[..i].sum(done => done.value.value()) * whole(genes)
     invariant every child, weight in tally {
-      is_child_of(child, mother, father) and weight.value() > 0
+      is_child_of(child, mother, father) and is_standard(child.pairs, genes) and weight.value() > 0
     }
 
     spec before = total_weight(tally)
@@ -70,14 +83,12 @@ fn tally_children(genes: [Gene], mother: Plant, father: Plant) -> Map<Plant, Nat
       invariant total_weight(tally)
         == before + egg.value.value() * pollen[..j].sum(done => done.value.value())
       invariant every child, weight in tally {
-        is_child_of(child, mother, father) and weight.value() > 0
+        is_child_of(child, mother, father)
+          and is_standard(child.pairs, genes)
+          and weight.value() > 0
       }
 
-      add_weight(
-        edit tally,
-        fertilize(genes, egg.key.versions, grain.key.versions),
-        egg.value.mul(grain.value),
-      )
+      add_weight(edit tally, fertilize(genes, egg.key, grain.key), egg.value.mul(grain.value))
     }
   }
 
@@ -87,21 +98,29 @@ fn tally_children(genes: [Gene], mother: Plant, father: Plant) -> Map<Plant, Nat
 // Joins two gametes. It doesn't matter which parent a chromosome came from, so each group of linked
 // genes is turned to put the earlier version on the left, at the first gene whose versions differ.
 // Plants that would breed alike are then equal, and those that wouldn't are kept apart.
-fn fertilize(genes: [Gene], egg: [Int], pollen: [Int]) -> Plant {
-  require egg.size == genes.size, pollen.size == genes.size
+fn fertilize(genes: [Gene], egg: Gamete, pollen: Gamete) -> Plant {
+  require egg.versions.size == genes.size, pollen.versions.size == genes.size
 
   claim result.pairs.size == genes.size
-  claim every at, pair in result.pairs { pair.is_made_of(egg[at], pollen[at]) }
+  claim every at, pair in result.pairs { pair.is_made_of(egg.versions[at], pollen.versions[at]) }
+  claim is_same_kind(result, joined(egg, pollen), genes) and is_standard(result.pairs, genes)
 
   var pairs = List<Pair>(), is_egg_on_left: Bool? = none
   for at, gene in genes {
+    invariant pairs.size == at and is_standard(pairs, genes)
+    invariant is_turned_together(pairs, egg, pollen, genes)
+    invariant is_last_turn(is_egg_on_left, pairs, egg, pollen, genes)
+
+    (from_egg, from_pollen) = (egg.versions[at], pollen.versions[at])
     if not gene.gap().is_linked() { is_egg_on_left = none }
-    if is_egg_on_left is none and egg[at] != pollen[at] { is_egg_on_left = egg[at] < pollen[at] }
+    if is_egg_on_left is none and from_egg != from_pollen {
+      is_egg_on_left = from_egg < from_pollen
+    }
 
     (left, right) = if is_egg_on_left == false {
-      (pollen[at], egg[at])
+      (from_pollen, from_egg)
     } else {
-      (egg[at], pollen[at])
+      (from_egg, from_pollen)
     }
 
     pairs.push(Pair { left, right })
