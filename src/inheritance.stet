@@ -37,6 +37,7 @@ pub spec fn version_on(is_left: Bool, pair: Pair) -> Int {
 }
 
 pub spec fn gamete_on(sides: [Bool], parent: Plant) -> Gamete {
+  opaque
   places = range_list(0, parent.pairs.size)
   Gamete { versions: places.map(at => version_on(sides.get(at) == true, parent.pairs[at])) }
 }
@@ -49,8 +50,34 @@ pub spec fn gamete_weight(gamete: Gamete, genes: [Gene], parent: Plant) -> Int {
 
 // The plant that has the egg's versions on the left, and the pollen's on the right.
 pub spec fn joined(egg: Gamete, pollen: Gamete) -> Plant {
+  opaque
   places = range_list(0, min(egg.versions.size, pollen.versions.size))
   Plant { pairs: places.map(at => Pair { left: egg.versions[at], right: pollen.versions[at] }) }
+}
+
+// One way that a seed can come about. Its weight is 0 if it needs a crossover that never happens.
+pub spec data Seed { plant: Plant, weight: Int }
+
+pub spec fn seed_on(
+  egg: [Bool],
+  pollen: [Bool],
+  genes: [Gene],
+  mother: Plant,
+  father: Plant,
+) -> Seed {
+  Seed {
+    plant: joined(gamete_on(egg, mother), gamete_on(pollen, father)),
+    weight: sides_weight(egg, genes) * sides_weight(pollen, genes),
+  }
+}
+
+pub spec fn seeds_from(egg: [Bool], genes: [Gene], mother: Plant, father: Plant) -> [Seed] {
+  all_sides(genes.size).map(pollen => seed_on(egg, pollen, genes, mother, father))
+}
+
+// Any of the mother's choices of sides can meet any of the father's.
+pub spec fn all_seeds(genes: [Gene], mother: Plant, father: Plant) -> [Seed] {
+  all_sides(genes.size).flat_map(egg => seeds_from(egg, genes, mother, father))
 }
 
 // Numbers a gene's chromosome. A new one starts wherever changing sides is as likely as staying.
@@ -63,6 +90,7 @@ pub spec fn chromosome(genes: [Gene], at: Int) -> Int {
 // Says that two plants have the same chromosomes, whichever parent gave which. So any two genes of
 // one chromosome are either both as they are in the other plant, or both the other way round.
 pub spec fn is_same_kind(one: Plant, other: Plant, genes: [Gene]) -> Bool {
+  opaque
   one.pairs.size == other.pairs.size == genes.size and every i in 0..genes.size {
     every j in 0..genes.size {
       if chromosome(genes, i) == chromosome(genes, j) {
@@ -75,4 +103,9 @@ pub spec fn is_same_kind(one: Plant, other: Plant, genes: [Gene]) -> Bool {
 
 pub spec fn is_turned(one: Pair, other: Pair) -> Bool {
   one.left == other.right and one.right == other.left
+}
+
+// The weight of the seeds that are of this plant's kind.
+pub spec fn kind_weight(plant: Plant, seeds: [Seed], genes: [Gene]) -> Int {
+  seeds.sum(seed => if is_same_kind(seed.plant, plant, genes) { seed.weight } else { 0 })
 }

@@ -1,14 +1,18 @@
 // The kinds of offspring that two plants have.
 
-part proofs/kinds
+part proofs/kinds, proofs/chances
 
 import big { Nat }
 import ./chance { Fraction }
 import ./gametes { Gamete, comes_from, gamete_denominator, gametes, whole }
 import ./gene_map { Gene, starts_unlinked }
-import ./inheritance { chromosome, is_same_kind, is_turned, joined }
+import ./inheritance {
+  Seed, all_seeds, all_sides, chromosome, gamete_on, gamete_weight, is_same_kind, is_turned, joined,
+  kind_weight, seed_on, seeds_from, sides_weight,
+}
 import ./plant { Pair, Plant }
-import ./tally { add_weight, total_weight }
+import ./sums { regroup }
+import ./tally { add_weight, total_weight, weight_in }
 
 // One kind of offspring, and the chance that a seed is of that kind.
 pub data Offspring { plant: Plant, chance: Fraction }
@@ -32,6 +36,21 @@ pub spec fn is_distribution(offspring: [Offspring], denominator: Nat) -> Bool {
     }
 }
 
+// Says that any plant at all has the same chance in the list as it has among the seeds.
+pub spec fn has_chances_of(offspring: [Offspring], seeds: [Seed], genes: [Gene]) -> Bool {
+  every plant: Plant {
+    listed_weight(plant, offspring, genes) == kind_weight(plant, seeds, genes)
+  }
+}
+
+spec fn listed_weight(plant: Plant, offspring: [Offspring], genes: [Gene]) -> Int {
+  offspring.sum(kind => if is_same_kind(kind.plant, plant, genes) {
+    kind.chance.numerator.value()
+  } else {
+    0
+  })
+}
+
 pub spec fn has_each_kind_once(offspring: [Offspring], genes: [Gene]) -> Bool {
   every plant: Plant {
     offspring.count(kind => is_same_kind(kind.plant, plant, genes)) <= 1
@@ -47,15 +66,23 @@ pub fn list_offspring(genes: [Gene], mother: Plant, father: Plant) -> (List<Offs
   claim is_distribution(result.0, result.1) and result.1.value() > 0
   claim every kind in result.0 { is_child_of(kind.plant, mother, father) }
   claim has_each_kind_once(result.0, genes)
+  claim has_chances_of(result.0, all_seeds(genes, mother, father), genes)
 
   one_parent = gamete_denominator(genes)
   denominator = one_parent.mul(one_parent)
-  var offspring = tally_children(genes, mother, father).entry_list().map(entry => {
+  tally = tally_children(genes, mother, father)
+  var offspring = tally.entry_list().map(entry => {
     Offspring { plant: entry.key, chance: Fraction { numerator: entry.value, denominator } }
   })
 
   prove offspring.sum(kind => kind.chance.numerator.value()) == denominator.value()
+  prove every plant: Plant {
+    listed_weight(plant, offspring, genes) == tallied_weight(plant, tally, genes)
+  }
+
+  spec unsorted = offspring
   offspring.sort_with((one, other) => one.plant < other.plant)
+  proof order_keeps_chances(offspring, unsorted, genes)
   proof standard_kinds_differ(offspring, genes)
   (offspring, denominator)
 }
@@ -65,34 +92,74 @@ fn tally_children(genes: [Gene], mother: Plant, father: Plant) -> Map<Plant, Nat
   proved require starts_unlinked(genes)
 
   claim total_weight(result) == whole(genes) * whole(genes)
-  claim every child, weight in result {
-    is_child_of(child, mother, father) and is_standard(child.pairs, genes) and weight.value() > 0
+  claim every plant: Plant {
+    tallied_weight(plant, result, genes)
+      == kind_weight(plant, all_seeds(genes, mother, father), genes)
   }
+
+  claim has_only_children(result, genes, mother, father)
 
   eggs = gametes(genes, mother).entry_list()
   pollen = gametes(genes, father).entry_list()
+  prove are_gametes_of(eggs, genes, mother) by {
+    tally_lists_gametes(gametes(genes, mother), genes, mother)
+  }
+
+  prove are_gametes_of(pollen, genes, father) by {
+    tally_lists_gametes(gametes(genes, father), genes, father)
+  }
+
   var tally = Map<Plant, Nat>()
   for i, egg in eggs {
     invariant total_weight(tally) == eggs[..i].sum(done => done.value.value()) * whole(genes)
-    invariant every child, weight in tally {
-      is_child_of(child, mother, father) and is_standard(child.pairs, genes) and weight.value() > 0
+    invariant every plant: Plant {
+      tallied_weight(plant, tally, genes) == weight_from_eggs(plant, eggs[..i], pollen, genes)
     }
 
-    spec before = total_weight(tally)
+    invariant has_only_children(tally, genes, mother, father)
+
+    spec before = tally
     for j, grain in pollen {
       invariant total_weight(tally)
-        == before + egg.value.value() * pollen[..j].sum(done => done.value.value())
-      invariant every child, weight in tally {
-        is_child_of(child, mother, father)
-          and is_standard(child.pairs, genes)
-          and weight.value() > 0
+        == total_weight(before) + egg.value.value() * pollen[..j].sum(done => done.value.value())
+      invariant every plant: Plant {
+        tallied_weight(plant, tally, genes)
+          == tallied_weight(plant, before, genes)
+            + egg.value.value() * weight_from_egg(plant, egg.key, pollen[..j], genes)
       }
 
-      add_weight(edit tally, fertilize(genes, egg.key, grain.key), egg.value.mul(grain.value))
+      invariant has_only_children(tally, genes, mother, father)
+
+      add_child(edit tally, genes, egg.key, grain.key, egg.value.mul(grain.value))
     }
   }
 
+  prove every plant: Plant {
+    weight_from_eggs(plant, eggs, pollen, genes)
+      == kind_weight(plant, all_seeds(genes, mother, father), genes)
+  } by {
+    gametes_stand_for_seeds(plant, eggs, pollen, genes, mother, father)
+  }
+
   tally
+}
+
+fn add_child(edit tally: Map<Plant, Nat>, genes: [Gene], egg: Gamete, pollen: Gamete, weight: Nat) {
+  require egg.versions.size == genes.size, pollen.versions.size == genes.size
+
+  claim every plant: Plant {
+    tallied_weight(plant, tally, genes)
+      == tallied_weight(plant, old tally, genes) + weight.value() * gives(plant, egg, pollen, genes)
+  }
+
+  child = fertilize(genes, egg, pollen)
+  prove every plant: Plant {
+    is_same_kind(child, plant, genes) == is_same_kind(joined(egg, pollen), plant, genes)
+  } by {
+    same_kind_carries_over(child, joined(egg, pollen), plant, genes)
+  }
+
+  add_weight(edit tally, child, weight)
 }
 
 // Joins two gametes. It doesn't matter which parent a chromosome came from, so each group of linked
