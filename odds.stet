@@ -6,8 +6,12 @@ must only panic explicitly
 import big { Nat }
 import ./src/chance { Ratio }
 import ./src/crop { Crop }
+import ./src/inheritance { all_seeds }
 import ./src/input { Problem, as_text, refuse }
-import ./src/offspring { Offspring, is_child_of, is_distribution, list_offspring }
+import ./src/offspring {
+  Offspring, either_parent_can_be_the_mother, is_child_of, is_distribution, is_outcome_of,
+  list_offspring, right_chances_give_the_outcome,
+}
 import ./src/phenotypes { Phenotype, adds_up_to_one, is_grouping_of, list_phenotypes }
 import ./src/plan { Plan, plan_trial }
 import ./src/plant { Plant, check_fits, is_plant_of }
@@ -24,12 +28,23 @@ export fn Progeny.of(crop: Crop, first: Plant, second: Plant) -> Progeny fails P
     every kind in result.offspring() { is_child_of(kind.plant, first, second) }
   }
 
+  claim if succeeds {
+    is_outcome_of(result.offspring(), all_seeds(crop.genes, first, second), crop.genes)
+  }
+
   check_fits(first, crop.genes)
   check_fits(second, crop.genes)
 
   // Putting the parents in a fixed order rules out any effect of swapping them.
   (mother, father) = if second < first { (second, first) } else { (first, second) }
   (kinds, denominator) = list_offspring(crop.genes, mother, father)
+  proof either_parent_can_be_the_mother(kinds, crop.genes, first, second)
+  proof right_chances_give_the_outcome(
+    kinds,
+    denominator,
+    all_seeds(crop.genes, first, second),
+    crop.genes,
+  )
   Progeny { crop, kinds, denominator }
 }
 

@@ -38,6 +38,9 @@ pub spec fn version_on(is_left: Bool, pair: Pair) -> Int {
 
 pub spec fn gamete_on(sides: [Bool], parent: Plant) -> Gamete {
   opaque
+
+  claim result.versions.size == parent.pairs.size
+
   places = range_list(0, parent.pairs.size)
   Gamete { versions: places.map(at => version_on(sides.get(at) == true, parent.pairs[at])) }
 }
@@ -51,6 +54,9 @@ pub spec fn gamete_weight(gamete: Gamete, genes: [Gene], parent: Plant) -> Int {
 // The plant that has the egg's versions on the left, and the pollen's on the right.
 pub spec fn joined(egg: Gamete, pollen: Gamete) -> Plant {
   opaque
+
+  claim result.pairs.size == min(egg.versions.size, pollen.versions.size)
+
   places = range_list(0, min(egg.versions.size, pollen.versions.size))
   Plant { pairs: places.map(at => Pair { left: egg.versions[at], right: pollen.versions[at] }) }
 }
@@ -72,11 +78,19 @@ pub spec fn seed_on(
 }
 
 pub spec fn seeds_from(egg: [Bool], genes: [Gene], mother: Plant, father: Plant) -> [Seed] {
+  claim every seed in result {
+    seed.weight >= 0 and seed.plant.pairs.size == min(mother.pairs.size, father.pairs.size)
+  }
+
   all_sides(genes.size).map(pollen => seed_on(egg, pollen, genes, mother, father))
 }
 
 // Any of the mother's choices of sides can meet any of the father's.
 pub spec fn all_seeds(genes: [Gene], mother: Plant, father: Plant) -> [Seed] {
+  claim every seed in result {
+    seed.weight >= 0 and seed.plant.pairs.size == min(mother.pairs.size, father.pairs.size)
+  }
+
   all_sides(genes.size).flat_map(egg => seeds_from(egg, genes, mother, father))
 }
 

@@ -1,6 +1,6 @@
 // The kinds of offspring that two plants have.
 
-part proofs/kinds, proofs/chances
+part proofs/kinds, proofs/chances, proofs/outcome
 
 import big { Nat }
 import ./chance { Fraction }
@@ -34,6 +34,19 @@ pub spec fn is_distribution(offspring: [Offspring], denominator: Nat) -> Bool {
     and every kind in offspring {
       kind.chance.denominator == denominator and kind.chance.numerator.value() > 0
     }
+}
+
+// Says that every seed that can occur is of exactly one listed kind, however rare it is, and that a
+// kind's chance is its seeds' share of all the seeds.
+pub spec fn is_outcome_of(offspring: [Offspring], seeds: [Seed], genes: [Gene]) -> Bool {
+  is_complete = every seed in seeds {
+    seed.weight == 0 or offspring.count(kind => is_same_kind(kind.plant, seed.plant, genes)) == 1
+  }
+
+  is_complete and every kind in offspring {
+    kind.chance.numerator.value() == kind_weight(kind.plant, seeds, genes)
+      and kind.chance.denominator.value() == seeds.sum(seed => seed.weight)
+  }
 }
 
 // Says that any plant at all has the same chance in the list as it has among the seeds.
