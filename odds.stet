@@ -6,15 +6,19 @@ must only panic explicitly
 import big { Nat }
 import ./src/chance { Ratio }
 import ./src/crop { Crop }
-import ./src/inheritance { all_seeds }
+import ./src/inheritance { all_seeds, can_occur, is_share_of }
 import ./src/input { Problem, as_text, refuse }
+import ./src/masking { appearance }
 import ./src/offspring {
   Offspring, either_parent_can_be_the_mother, is_child_of, is_distribution, is_outcome_of,
   list_offspring, right_chances_give_the_outcome,
 }
-import ./src/phenotypes { Phenotype, adds_up_to_one, is_grouping_of, list_phenotypes }
-import ./src/plan { Plan, plan_trial }
+import ./src/phenotypes {
+  Phenotype, adds_up_to_one, are_phenotypes_of, is_grouping_of, list_phenotypes,
+}
+import ./src/plan { Plan, Trial, plan_trial }
 import ./src/plant { Plant, check_fits, is_plant_of }
+import ./src/proofs/showing { phenotypes_follow_the_seeds, plan_follows_the_seeds }
 import ./src/target { Target }
 
 // All that a cross can give. It has its own copy of the crop.
@@ -31,6 +35,8 @@ export fn Progeny.of(crop: Crop, first: Plant, second: Plant) -> Progeny fails P
   claim if succeeds {
     is_outcome_of(result.offspring(), all_seeds(crop.genes, first, second), crop.genes)
   }
+
+  claim if succeeds { identical(result.crop, crop) }
 
   check_fits(first, crop.genes)
   check_fits(second, crop.genes)
@@ -72,6 +78,7 @@ export fn Progeny.phenotypes(self) -> List<Phenotype> {
 // Plans a trial that finds at least one plant with all the wanted traits, such as
 // "flower=purple pollen=long". The confidence has to be above 0 and below 1.
 export fn Progeny.plan(self, wanted: [u8], confidence: Ratio) -> Plan fails Problem {
+  claim if @read_target(wanted) fails _ { fails }
   claim if @read_target(wanted) returns target {
     if 0 < confidence.numerator < confidence.denominator {
       succeeds and result.is_right(@offspring(), target, confidence)
@@ -91,3 +98,55 @@ export fn Progeny.plan(self, wanted: [u8], confidence: Ratio) -> Plan fails Prob
 }
 
 fn Progeny.read_target(self, wanted: [u8]) -> Target { Target.parse(@crop.traits, as_text(wanted)) }
+
+// A target is impossible exactly when no seed of these parents can meet it. Otherwise the plan has
+// the chance that a seed does.
+pub proof fn a_plan_follows_the_parents(
+  crop: Crop,
+  first: Plant,
+  second: Plant,
+  wanted: Str,
+  confidence: Ratio,
+  progeny: Progeny,
+  target: Target,
+  plan: Plan,
+) {
+  require Progeny.of(crop, first, second) returns crossed and identical(crossed, progeny)
+  require progeny.read_target(wanted) returns parsed and identical(parsed, target)
+  require progeny.plan(wanted, confidence) returns planned and identical(planned, plan)
+
+  spec seeds = all_seeds(crop.genes, first, second)
+
+  claim target.is_written_as(wanted, crop.traits)
+  claim (plan is :impossible) == not can_occur(seeds, plant => target.wants(plant))
+  claim if plan is :sow(Trial { chance, .. }) | :too_rare(chance) {
+    is_share_of(chance, seeds, plant => target.wants(plant))
+  }
+
+  plan_follows_the_seeds(plan, target, confidence, progeny.offspring(), seeds, crop.genes)
+}
+
+// Whatever a seed of these parents can show is listed, with the chance that a seed shows it.
+pub proof fn phenotypes_follow_the_parents(
+  crop: Crop,
+  first: Plant,
+  second: Plant,
+  progeny: Progeny,
+) {
+  require Progeny.of(crop, first, second) returns crossed and identical(crossed, progeny)
+
+  spec seeds = all_seeds(crop.genes, first, second)
+
+  claim if progeny.phenotypes() returns listed { are_phenotypes_of(listed, seeds, crop.traits) }
+
+  if progeny.phenotypes() returns listed {
+    phenotypes_follow_the_seeds(
+      listed,
+      crop.traits,
+      progeny.offspring(),
+      progeny.denominator,
+      seeds,
+      crop.genes,
+    )
+  }
+}

@@ -4,6 +4,7 @@
 // the gamete's sides, where true is left. A chance is a weight, divided by the total of all
 // weights.
 
+import ./chance { Fraction }
 import ./gametes { Gamete }
 import ./gene_map { Gene }
 import ./plant { Pair, Plant }
@@ -122,4 +123,14 @@ pub spec fn is_turned(one: Pair, other: Pair) -> Bool {
 // The weight of the seeds that are of this plant's kind.
 pub spec fn kind_weight(plant: Plant, seeds: [Seed], genes: [Gene]) -> Int {
   seeds.sum(seed => if is_same_kind(seed.plant, plant, genes) { seed.weight } else { 0 })
+}
+
+pub spec fn can_occur(seeds: [Seed], counts: fn(Plant) -> Bool) -> Bool {
+  any seed in seeds { seed.weight > 0 and counts(seed.plant) }
+}
+
+// Says that this is the chance that a seed is one of those that count.
+pub spec fn is_share_of(chance: Fraction, seeds: [Seed], counts: fn(Plant) -> Bool) -> Bool {
+  chance.numerator.value() == seeds.sum(seed => if counts(seed.plant) { seed.weight } else { 0 })
+    and chance.denominator.value() == seeds.sum(seed => seed.weight)
 }

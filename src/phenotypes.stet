@@ -2,6 +2,7 @@
 
 import big { Nat }
 import ./chance { Fraction }
+import ./inheritance { Seed, is_share_of }
 import ./masking { appearance }
 import ./offspring { Offspring, is_distribution }
 import ./plant { Plant }
@@ -18,6 +19,17 @@ pub spec fn adds_up_to_one(phenotypes: [Phenotype], denominator: Nat) -> Bool {
     and every phenotype in phenotypes {
       phenotype.chance.denominator == denominator and phenotype.chance.numerator.value() > 0
     }
+}
+
+// Says that whatever a seed can show is listed, with the chance that a seed shows it.
+pub spec fn are_phenotypes_of(listed: [Phenotype], seeds: [Seed], traits: [Trait]) -> Bool {
+  is_complete = every seed in seeds {
+    seed.weight == 0 or any shown in listed { shown.traits.bytes == appearance(traits, seed.plant) }
+  }
+
+  is_complete and every shown in listed {
+    is_share_of(shown.chance, seeds, plant => appearance(traits, plant) == shown.traits.bytes)
+  }
 }
 
 // Says that what each offspring shows is listed once, with the total of the offspring that show it.

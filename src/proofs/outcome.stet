@@ -55,7 +55,7 @@ pub proof fn either_parent_can_be_the_mother(
 }
 
 // Says that the list sorts the seeds into kinds. Unlike `is_outcome_of`, it ignores denominators.
-spec fn is_sorting_of(offspring: [Offspring], seeds: [Seed], genes: [Gene]) -> Bool {
+pub spec fn is_sorting_of(offspring: [Offspring], seeds: [Seed], genes: [Gene]) -> Bool {
   (every kind in offspring {
     kind.chance.numerator.value() == kind_weight(kind.plant, seeds, genes)
   })
@@ -65,7 +65,7 @@ spec fn is_sorting_of(offspring: [Offspring], seeds: [Seed], genes: [Gene]) -> B
 }
 
 // Whatever depends only on a plant's kind has the same weight in the list as among the seeds.
-proof fn kinds_stand_for_seeds(
+pub proof fn kinds_stand_for_seeds(
   offspring: [Offspring],
   seeds: [Seed],
   genes: [Gene],

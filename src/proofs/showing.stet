@@ -1,0 +1,91 @@
+// Carries what's proved about the listed offspring's traits over to all of a cross's seeds.
+
+import big { Nat }
+import ../chance { Ratio }
+import ../gene_map { Gene }
+import ../inheritance { Seed, can_occur, is_same_kind, is_share_of, is_turned }
+import ../masking { appearance, applies, shown_value }
+import ../offspring { Offspring, is_distribution, is_outcome_of, kinds_stand_for_seeds }
+import ../phenotypes { Phenotype, adds_up_to_one, are_phenotypes_of, is_grouping_of }
+import ../plan { Plan, Trial }
+import ../plant { Plant }
+import ../target { Target }
+import ../traits { Rule, Trait }
+
+proof fn a_kind_shows_one_value(one: Plant, other: Plant, genes: [Gene]) {
+  require is_same_kind(one, other, genes)
+
+  claim every about: Trait { shown_value(about, one) == shown_value(about, other) }
+
+  prove one.pairs.size == other.pairs.size
+  prove every at, pair in one.pairs { pair == other.pairs[at] or is_turned(pair, other.pairs[at]) }
+  prove every rule: Rule { applies(rule, one) == applies(rule, other) }
+}
+
+pub proof fn plan_follows_the_seeds(
+  plan: Plan,
+  target: Target,
+  confidence: Ratio,
+  offspring: [Offspring],
+  seeds: [Seed],
+  genes: [Gene],
+) {
+  require plan.is_right(offspring, target, confidence), is_outcome_of(offspring, seeds, genes)
+  require every kind in offspring { kind.chance.numerator.value() > 0 }
+  require every seed in seeds { seed.weight >= 0 }
+
+  claim (plan is :impossible) == not can_occur(seeds, plant => target.wants(plant))
+  claim if plan is :sow(Trial { chance, .. }) | :too_rare(chance) {
+    is_share_of(chance, seeds, plant => target.wants(plant))
+  }
+
+  prove every kind in offspring {
+    every seed in seeds {
+      if is_same_kind(kind.plant, seed.plant, genes) {
+        target.wants(kind.plant) == target.wants(seed.plant)
+      }
+    }
+  } by {
+    a_kind_shows_one_value(kind.plant, seed.plant, genes)
+  }
+
+  kinds_stand_for_seeds(offspring, seeds, genes, plant => target.wants(plant))
+}
+
+pub proof fn phenotypes_follow_the_seeds(
+  phenotypes: [Phenotype],
+  traits: [Trait],
+  offspring: [Offspring],
+  denominator: Nat,
+  seeds: [Seed],
+  genes: [Gene],
+) {
+  require is_grouping_of(phenotypes, offspring, traits), is_outcome_of(offspring, seeds, genes)
+  require adds_up_to_one(phenotypes, denominator),
+    is_distribution(offspring, denominator),
+    offspring.size > 0
+
+  claim are_phenotypes_of(phenotypes, seeds, traits)
+
+  prove every kind in offspring {
+    every seed in seeds {
+      if is_same_kind(kind.plant, seed.plant, genes) {
+        appearance(traits, kind.plant) == appearance(traits, seed.plant)
+      }
+    }
+  } by {
+    a_kind_shows_one_value(kind.plant, seed.plant, genes)
+  }
+
+  prove denominator.value() == offspring[0].chance.denominator.value()
+  prove every shown in phenotypes {
+    is_share_of(shown.chance, seeds, plant => appearance(traits, plant) == shown.traits.bytes)
+  } by {
+    kinds_stand_for_seeds(
+      offspring,
+      seeds,
+      genes,
+      plant => appearance(traits, plant) == shown.traits.bytes,
+    )
+  }
+}
