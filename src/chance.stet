@@ -51,5 +51,7 @@ pub fn divide(number: Nat, divisor: Nat) -> Nat {
 // Returns the nearest double, for display.
 export fn Fraction.to_float(self) -> F64 {
   quotient = @numerator.to_integer().divide_to_float(@denominator.to_integer())
-  quotient else panic("a probability is at most one")
+
+  // No chance overflows a double, but a fraction that C has filled in itself can.
+  quotient else F64.infinity()
 }

@@ -64,3 +64,6 @@ test "a chance that's too small for a double gives zero" {
   expect Fraction { numerator: Nat.from_u64(1), denominator: raised(2, exponent) }.to_float()
     == nearest
 }
+
+expect Fraction { numerator: raised(2, 1024), denominator: Nat.from_u64(1) }.to_float()
+  == F64.infinity()
