@@ -8,7 +8,6 @@ import ./src/chance { Ratio }
 import ./src/crop { Crop }
 import ./src/inheritance { all_seeds, can_occur, is_share_of }
 import ./src/input { Problem, as_text, refuse }
-import ./src/masking { appearance }
 import ./src/offspring {
   Offspring, either_parent_can_be_the_mother, is_child_of, is_distribution, is_outcome_of,
   list_offspring, right_chances_give_the_outcome,
@@ -24,9 +23,11 @@ import ./src/target { Target }
 // All that a cross can give. It has its own copy of the crop.
 pub type Progeny { crop: Crop, kinds: List<Offspring>, denominator: Nat }
   claim is_distribution(@kinds, @denominator) and @denominator.value() > 0
+  claim every kind in @kinds { is_plant_of(kind.plant, @crop.genes) }
 
 // Crosses two plants. To self a plant, pass it twice.
 export fn Progeny.of(crop: Crop, first: Plant, second: Plant) -> Progeny fails Problem {
+  claim terminates
   claim succeeds == (is_plant_of(first, crop.genes) and is_plant_of(second, crop.genes))
   claim if succeeds {
     every kind in result.offspring() { is_child_of(kind.plant, first, second) }
@@ -69,6 +70,8 @@ export fn Progeny.offspring(self) -> [Offspring] {
 
 // Returns each combination of traits that can occur, with the likeliest first.
 export fn Progeny.phenotypes(self) -> List<Phenotype> {
+  claim never panics
+  claim terminates
   claim result.size > 0 and adds_up_to_one(result, result[0].chance.denominator)
   claim is_grouping_of(result, @offspring(), @crop.traits)
 

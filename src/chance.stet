@@ -9,6 +9,8 @@ pub data Ratio { numerator: Int, denominator: Int }
 // Reads "0.125", "12.5%" or "1/8" exactly, and returns it in lowest terms. Returns none for
 // anything else, or if the numerator or the denominator as written doesn't fit in 63 bits.
 export fn Ratio.parse(text: [u8]) -> Ratio? {
+  claim never panics
+  claim terminates
   claim if result is some(ratio) { ratio.numerator >= 0 and ratio.denominator > 0 }
 
   written = try read_as_written(text)

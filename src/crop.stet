@@ -3,17 +3,21 @@
 import ./gene_map { Gene, add_gene, add_link, starts_unlinked }
 import ./input { Problem, as_text, check_name, refuse }
 import ./plant { Plant, is_plant_of, read_plant, write_plant }
-import ./traits { Rule, Trait, add_rule }
+import ./traits { Rule, Trait, add_rule, ask_only_about }
 
 // A compiled gene map, with its trait rules.
 pub type Crop { pub readonly genes: List<Gene>, pub readonly traits: List<Trait> }
   claim starts_unlinked(@genes)
+  claim every about in @traits { ask_only_about(about.rules, @genes.size) }
 
 // Compiles a description, in the format that README.md gives.
 export fn Crop.compile(description: [u8]) -> Crop fails Problem {
+  claim never panics
+  claim terminates
+
   var draft = Draft {}
   for index, text in as_text(description).lines() {
-    invariant starts_unlinked(draft.genes)
+    invariant draft.is_consistent()
 
     line = index + 1
     draft.read_line(text, line) catch problem { fail Problem { ..problem, line } }
@@ -33,7 +37,17 @@ type Draft { genes: List<Gene> = [], traits: List<Trait> = [], open_trait: OpenT
 // A trait whose `otherwise` line is still to come.
 type OpenTrait { name: Text, line: Int, rules: List<Rule> = [] }
 
+spec fn Draft.is_consistent(self) -> Bool {
+  starts_unlinked(@genes)
+    and (if @open_trait is some(open) { ask_only_about(open.rules, @genes.size) })
+    and every about in @traits { ask_only_about(about.rules, @genes.size) }
+}
+
 fn Draft.read_line(edit self, text: Str, line: Int) {
+  proved require @is_consistent()
+
+  claim @is_consistent()
+
   (before_comment, _) = text.cut('#')
   words = before_comment.words().list()
   keyword = words.first() else return
@@ -71,10 +85,17 @@ fn Draft.end_trait(edit self, words: [Str]) {
 // Reads a plant such as "Color=C/c Pollen=l/L". Of linked genes, the versions before the slashes
 // are on one chromosome, and those after them on the other.
 export fn Crop.read_plant(self, text: [u8]) -> Plant fails Problem {
+  claim never panics
+  claim terminates
   claim if succeeds { is_plant_of(result, @genes) }
 
   read_plant(@genes, as_text(text))
 }
 
 // Writes a plant as `read_plant` reads it.
-export fn Crop.write_plant(self, plant: Plant) -> Text fails Problem { write_plant(@genes, plant) }
+export fn Crop.write_plant(self, plant: Plant) -> Text fails Problem {
+  claim never panics
+  claim terminates
+
+  write_plant(@genes, plant)
+}

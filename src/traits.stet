@@ -21,6 +21,12 @@ fn Condition.implies(self, wider: Condition) -> Bool {
 
 pub data Rule { conditions: List<Condition>, value: Text }
 
+pub spec fn ask_only_about(rules: [Rule], gene_count: Int) -> Bool {
+  every rule in rules {
+    every condition in rule.conditions { condition.gene < gene_count }
+  }
+}
+
 fn Rule.applies_to(self, plant: Plant) -> Bool {
   claim result == applies(self, plant)
 
@@ -58,6 +64,11 @@ pub fn Trait.value_in(self, plant: Plant) -> Str {
 
 // Adds a rule, from the rest of a line such as `if Color=C/_ Pigment=p/p then red`.
 pub fn add_rule(edit rules: List<Rule>, genes: [Gene], words: [Str]) {
+  proved require ask_only_about(rules, genes.size)
+
+  claim never panics
+  claim ask_only_about(rules, genes.size)
+
   if words.size < 3 or words[words.size - 2] != "then" {
     refuse("expected 'if GENE=VERSION/VERSION... then VALUE'")
   }
