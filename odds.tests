@@ -131,6 +131,12 @@ test "a confidence has to be between 0 and 1" {
   expect progeny.plan("color=green", Ratio { numerator, denominator }) fails Problem { .. }
 }
 
+test "a confidence of 1 is refused even for a target that's certain or impossible" {
+  progeny = cross(two_genes + two_traits, "A=A/A B=B/b", hybrid)
+  certainty = Ratio { numerator: 1, denominator: 1 }
+  expect progeny.plan(each("seed=round", "seed=wrinkled"), certainty) fails Problem { .. }
+}
+
 // The fractions, doubles and seed counts were worked out with Python's exact fractions and
 // decimals.
 test "ten linked genes give chances of over 64 bits, in full" {

@@ -8,6 +8,11 @@ expect Ratio.parse(each("", ".", "%", "1/0", "1/", "/2", "1/2/3", "1/2%", "1.2.3
 expect Ratio.parse(each("-0.1", "+1", "0.-1", "1e-3", "0,5", " 1", "5%%")) is none
 expect Ratio.parse(each("0.0000000000000000001", "1/9223372036854775808")) is none
 
+expect Ratio.parse("99.9999999999999999%")?.denominator == 1_000_000_000_000_000_000
+expect Ratio.parse("0.00000000000000001%") is none
+expect Ratio.parse("1/9223372036854775807")?.denominator == Int.max_value()
+expect Ratio.parse("9223372036854775808/1") is none
+
 test "a decimal is read without rounding" (millionths: u32) {
   ratio = Ratio.parse("{millionths / 1_000_000}.{(millionths % 1_000_000).zero_pad(6)}")
     else panic("it's a decimal")

@@ -115,6 +115,18 @@ static void threads_share_a_progeny(void) {
   odds_drop_Crop(&crop);
 }
 
+// The expected values were worked out with Python's exact fractions.
+static void gives_a_chance_of_over_64_bits(void) {
+  odds_Crop crop = compile("gene A A a\ngene B B b\nlink A B 0.123456789012345677");
+  odds_Pair hybrid[] = {{0, 1}, {0, 1}};
+  odds_Progeny progeny = cross(&crop, hybrid, hybrid, 2);
+  const odds_Fraction *chance = &odds_Progeny_offspring(&progeny).data[0].chance;
+  CHECK(is_fraction(chance, "768328000728547482281054721740588329/4000000000000000000000000000000000000"));
+  CHECK(odds_Fraction_to_float(chance) == 0.19208200018213686);
+  odds_drop_Progeny(&progeny);
+  odds_drop_Crop(&crop);
+}
+
 // Has the most genes, four versions of each in the parents, and the longest chances.
 static void makes_the_largest_cross(void) {
   char description[2000], *end = description;
@@ -155,5 +167,6 @@ int main(void) {
   breeds_two_generations();
   refuses_bad_input_and_carries_on();
   threads_share_a_progeny();
+  gives_a_chance_of_over_64_bits();
   makes_the_largest_cross();
 }
