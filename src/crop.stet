@@ -17,8 +17,6 @@ export fn Crop.compile(description: [u8]) -> Crop fails Problem {
 
   var draft = Draft {}
   for index, text in as_text(description).lines() {
-    invariant draft.is_consistent()
-
     line = index + 1
     draft.read_line(text, line) catch problem { fail Problem { ..problem, line } }
   }

@@ -93,9 +93,7 @@ pub fn list_offspring(genes: [Gene], mother: Plant, father: Plant) -> (List<Offs
     listed_weight(plant, offspring, genes) == tallied_weight(plant, tally, genes)
   }
 
-  spec unsorted = offspring
   offspring.sort_with((one, other) => one.plant < other.plant)
-  proof order_keeps_chances(offspring, unsorted, genes)
   proof standard_kinds_differ(offspring, genes)
   (offspring, denominator)
 }
@@ -168,8 +166,6 @@ fn add_child(edit tally: Map<Plant, Nat>, genes: [Gene], egg: Gamete, pollen: Ga
   child = fertilize(genes, egg, pollen)
   prove every plant: Plant {
     is_same_kind(child, plant, genes) == is_same_kind(joined(egg, pollen), plant, genes)
-  } by {
-    same_kind_carries_over(child, joined(egg, pollen), plant, genes)
   }
 
   add_weight(edit tally, child, weight)

@@ -40,13 +40,6 @@ pub proof fn regroup<Group: Exact, Item: Exact>(
     )
   }
 
-  prove every item in items {
-    weight(item) * value(item)
-      == groups.sum(group => if holds(group, item) { weight(item) * value(item) } else { 0 })
-  } by {
-    sum_of_constant(groups, group => holds(group, item), weight(item) * value(item))
-  }
-
   sum_by_rows_or_columns(
     groups,
     items,
@@ -54,8 +47,4 @@ pub proof fn regroup<Group: Exact, Item: Exact>(
     group => group_weight(group) * group_value(group),
     item => weight(item) * value(item),
   )
-}
-
-proof fn sum_of_constant<T: Exact>(items: [T], counts: fn(T) -> Bool, amount: Int) {
-  claim items.sum(item => if counts(item) { amount } else { 0 }) == items.count(counts) * amount
 }

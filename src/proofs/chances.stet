@@ -1,3 +1,5 @@
+// Shows that pairing up tallied gametes gives the same weights as following every seed.
+
 part of offspring
 
 type WeightedGamete = MapEntry<Gamete, Nat>
@@ -59,7 +61,6 @@ proof fn tally_lists_gametes(tally: Map<Gamete, Nat>, genes: [Gene], parent: Pla
       or tally.entry_list().count(entry => gamete_on(sides, parent) == entry.key) == 1
   } by {
     prove gamete_weight(gamete_on(sides, parent), genes, parent) >= sides_weight(sides, genes)
-    prove sides_weight(sides, genes) == 0 or tally.has(gamete_on(sides, parent))
   }
 }
 
@@ -165,12 +166,4 @@ proof fn gametes_stand_for_seeds(
   }
 
   kind_weight_by_eggs(plant, all_sides(genes.size), genes, mother, father)
-}
-
-proof fn order_keeps_chances(sorted: [Offspring], unsorted: [Offspring], genes: [Gene]) {
-  require is_permutation(sorted, unsorted)
-
-  claim every plant: Plant {
-    listed_weight(plant, sorted, genes) == listed_weight(plant, unsorted, genes)
-  }
 }

@@ -1,3 +1,5 @@
+// Shows that extending paths a gene at a time gives each gamete the weight that the links do.
+
 part of gametes
 
 // The weight of the paths that take these versions, and end on this side.
@@ -55,27 +57,6 @@ spec fn takes(sides: [Bool], parent: Plant, versions: [Int]) -> Bool {
     and every at in 0..sides.size { versions[at] == version_on(sides[at], parent.pairs[at]) }
 }
 
-proof fn share_of_one_more(
-  sides: [Bool],
-  next: Bool,
-  genes: [Gene],
-  parent: Plant,
-  versions: [Int],
-  side: Bool,
-) {
-  require starts_unlinked(genes), sides.size + 1 == versions.size <= genes.size == parent.pairs.size
-
-  spec last = sides.size
-
-  claim share(sides + [next], genes, parent, versions, side)
-    == if next == side and versions[last] == version_on(side, parent.pairs[last]) {
-      share(sides, genes, parent, versions[..last], side) * gap_weight(genes[last], true)
-        + share(sides, genes, parent, versions[..last], not side) * gap_weight(genes[last], false)
-    } else {
-      0
-    }
-}
-
 // Going a gene at a time gives the same weight as adding up every choice of sides.
 proof fn shares_add_up(genes: [Gene], parent: Plant, versions: [Int], side: Bool) {
   require starts_unlinked(genes), versions.size <= genes.size == parent.pairs.size
@@ -94,19 +75,6 @@ proof fn shares_add_up(genes: [Gene], parent: Plant, versions: [Int], side: Bool
     fits = versions[last] == version_on(side, parent.pairs[last])
     stay = if fits { gap_weight(genes[last], true) } else { 0 }
     cross = if fits { gap_weight(genes[last], false) } else { 0 }
-    prove every sides in shorter {
-      share(sides + [not side], genes, parent, versions, side) == 0
-    } by {
-      share_of_one_more(sides, not side, genes, parent, versions, side)
-    }
-
-    prove every sides in shorter {
-      share(sides + [side], genes, parent, versions, side)
-        == share(sides, genes, parent, before, side) * stay
-          + share(sides, genes, parent, before, not side) * cross
-    } by {
-      share_of_one_more(sides, side, genes, parent, versions, side)
-    }
 
     prove shorter.sum(sides => share(sides + [not side], genes, parent, versions, side)) == 0
     sum_of_mixture(

@@ -1,3 +1,5 @@
+// Shows that `fertilize` writes each kind of plant in just one way, which is its standard form.
+
 part of offspring
 
 // Says that each chromosome has the earlier version on the left, at its first mixed gene.

@@ -1,15 +1,10 @@
+// Shows that a list with the right weights has every kind, whichever parent is the mother.
+
 part of offspring
 
 proof fn either_gamete_can_be_the_egg(plant: Plant, one: Gamete, other: Gamete, genes: [Gene]) {
   claim is_same_kind(joined(one, other), plant, genes)
     == is_same_kind(joined(other, one), plant, genes)
-
-  prove every at, pair in joined(one, other).pairs { is_turned(pair, joined(other, one).pairs[at]) }
-
-  if joined(one, other).pairs.size == genes.size {
-    prove is_same_kind(joined(one, other), joined(other, one), genes)
-    same_kind_carries_over(joined(one, other), joined(other, one), plant, genes)
-  }
 }
 
 proof fn kind_weight_is_symmetric(plant: Plant, genes: [Gene], first: Plant, second: Plant) {
@@ -85,8 +80,6 @@ pub proof fn kinds_stand_for_seeds(
     every seed in seeds {
       is_same_kind(kind.plant, seed.plant, genes) == is_same_kind(seed.plant, kind.plant, genes)
     }
-  } by {
-    same_kind_carries_over(kind.plant, seed.plant, seed.plant, genes)
   }
 
   regroup(
@@ -98,19 +91,6 @@ pub proof fn kinds_stand_for_seeds(
     seed => if counts(seed.plant) { 1 } else { 0 },
     (kind, seed) => is_same_kind(kind.plant, seed.plant, genes),
   )
-}
-
-proof fn a_plant_is_of_its_own_kind(plant: Plant, genes: [Gene]) {
-  require plant.pairs.size == genes.size
-
-  claim is_same_kind(plant, plant, genes)
-}
-
-proof fn only_kind_has_the_weight(kind: Offspring, offspring: [Offspring], genes: [Gene]) {
-  require offspring.has(kind), is_same_kind(kind.plant, kind.plant, genes)
-  require offspring.count(other => is_same_kind(other.plant, kind.plant, genes)) <= 1
-
-  claim listed_weight(kind.plant, offspring, genes) == kind.chance.numerator.value()
 }
 
 pub proof fn right_chances_give_the_outcome(
@@ -126,19 +106,10 @@ pub proof fn right_chances_give_the_outcome(
 
   claim is_outcome_of(offspring, seeds, genes)
 
-  prove every kind in offspring {
-    kind.chance.numerator.value() == kind_weight(kind.plant, seeds, genes)
-  } by {
-    a_plant_is_of_its_own_kind(kind.plant, genes)
-    only_kind_has_the_weight(kind, offspring, genes)
-  }
-
-  prove every seed in seeds {
-    seed.weight == 0 or offspring.count(kind => is_same_kind(kind.plant, seed.plant, genes)) == 1
-  } by {
-    a_plant_is_of_its_own_kind(seed.plant, genes)
+  // No kind can be left out, since each seed gives its own kind some weight in the list.
+  prove every seed in seeds { listed_weight(seed.plant, offspring, genes) >= seed.weight } by {
+    prove is_same_kind(seed.plant, seed.plant, genes)
     prove kind_weight(seed.plant, seeds, genes) >= seed.weight
-    prove listed_weight(seed.plant, offspring, genes) >= seed.weight
   }
 
   kinds_stand_for_seeds(offspring, seeds, genes, _ => true)

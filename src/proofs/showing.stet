@@ -3,7 +3,7 @@
 import big { Nat }
 import ../chance { Ratio }
 import ../gene_map { Gene }
-import ../inheritance { Seed, can_occur, is_same_kind, is_share_of, is_turned }
+import ../inheritance { Seed, can_occur, is_same_kind, is_share_of }
 import ../masking { appearance, applies, shown_value }
 import ../offspring { Offspring, is_distribution, is_outcome_of, kinds_stand_for_seeds }
 import ../phenotypes { Phenotype, adds_up_to_one, are_phenotypes_of, is_grouping_of }
@@ -17,8 +17,6 @@ proof fn a_kind_shows_one_value(one: Plant, other: Plant, genes: [Gene]) {
 
   claim every about: Trait { shown_value(about, one) == shown_value(about, other) }
 
-  prove one.pairs.size == other.pairs.size
-  prove every at, pair in one.pairs { pair == other.pairs[at] or is_turned(pair, other.pairs[at]) }
   prove every rule: Rule { applies(rule, one) == applies(rule, other) }
 }
 
@@ -77,7 +75,6 @@ pub proof fn phenotypes_follow_the_seeds(
     a_kind_shows_one_value(kind.plant, seed.plant, genes)
   }
 
-  prove denominator.value() == offspring[0].chance.denominator.value()
   prove every shown in phenotypes {
     is_share_of(shown.chance, seeds, plant => appearance(traits, plant) == shown.traits.bytes)
   } by {
