@@ -35,3 +35,5 @@
 - Text is UTF-8. Names are case-sensitive, can't be `_`, and can't contain a space, `=`, `/` or `#`.
 - A written chance has at most 18 decimal places, or 16 as a percentage, and no sign or exponent. Each
   side of a written fraction is below 2^63.
+- A chance that's too small for a double gives 0.0, though it's possible and its text is exact. A
+  fraction of the caller's own that's too large for a double gives infinity.

@@ -60,25 +60,39 @@ dist/c/odds.h documents each call, and [predict.c](hosts/c/predict.c) uses them 
 Bad input gives a result whose `failed` has a message, and for a crop a line number. Free that with
 `odds_drop_Problem`. Threads may share a crop or a progeny. The largest cross has a million kinds of
 offspring, and takes a few seconds and about 1.1 GB. Running out of memory ends the process, unless the
-call is inside `odds_TRY`. Leave a call a little over 1 MiB of stack.
+call is inside `odds_TRY`. Leave a call a little over 1 MiB of stack. If you fill in an `odds_Fraction`
+yourself, keep to its conditions in odds.h, since one with a zero denominator stops the process.
 
 ## What's proved
 
-These hold for every call that returns.
+These hold for every call that returns. They start from the compiled crop and the two plants, and judge
+the code by a separate, plain statement of what [links](src/inheritance.stet) and
+[rules](src/masking.stet) mean. They take the arithmetic of Stet's `big` package as given.
 
 - The offspring's chances are each above zero, and add up to exactly one. So do the phenotypes'.
 - Swapping the parents changes nothing.
 - At every gene, each offspring has one version from each parent, and so none that neither has.
-- A plan says `impossible` exactly when none of the listed offspring meets the target. Otherwise its
-  chance is the sum of those that do. Reading the target, and deciding who meets it, are only tested.
+- Every kind of offspring that the parents can have is listed once, however rare, with exactly the
+  chance that the links give it.
+- A trait's value is that of its first rule that applies, or else its `otherwise`. Every combination
+  that a seed can show is listed once, with the chance that a seed shows it.
+- A plan says `impossible` exactly when no seed of those parents can show all the values that the target
+  names. Otherwise it has the chance that a seed does.
 - The seed count is the smallest n for which 1 - (1 - chance)^n reaches the confidence, with no rounding
   error. A plan says `too_rare` only if 2^63 - 1 seeds aren't enough.
+- Two parents are accepted exactly when each has two of the crop's versions of each gene, and no other
+  genes. A plan is refused exactly when its target is, or the confidence isn't above 0 and below 1.
+- Compiling a crop, reading or writing a plant, reading a chance and listing the phenotypes always end
+  and never panic, given enough memory. A cross always ends.
 
 ## What's only tested
 
-- That each offspring's and phenotype's own chance follows the links and the masking rules. The tests
-  compare them with textbook ratios, and with a plain model on generated crosses.
-- Reading and writing text, putting a fraction in lowest terms, and checking that a plant fits its crop.
-- That calls end, and that bad input never panics. The library's indexes and sums are proved to be in
-  range, but a few assumptions, such as that a divisor isn't zero, are checked as it runs.
+- That the text of a crop, a plant or a chance is read as it's meant, which texts and targets are
+  refused, and how a plant is written. Whole crosses, from text to plan, are compared with textbook
+  ratios, and with a plain model on maps of up to ten genes and four traits.
+- The order of the offspring and of the phenotypes.
+- A fraction's text in lowest terms, and its nearest double, including those far over 64 bits.
+- That a cross never panics, and that a plan and a fraction's text or double end and never panic. The
+  library's indexes and sums are proved to be in range, but a few assumptions, such as that a divisor
+  isn't zero, are checked as it runs.
 - The C interface and the small caller, which test/hosts.sh runs under sanitizers.
