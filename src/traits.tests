@@ -49,3 +49,18 @@ test "a gene with only one version can't tell two rules apart" {
     "gene F +\ngene P P p\ntrait t\nif {earlier} then x\nif {later} then y\notherwise z"
   ) fails Problem { line: 5, message: _ }
 }
+
+test "a value that only looks like another is refused, and doesn't take some of its odds" {
+  // These are a pasted no-break space, a C string's last byte, a zero-width space and a loose
+  // accent.
+  (one, other) = each(
+    ("white", "white\u{a0}"),
+    ("white", "white\u{0}"),
+    ("white", "wh\u{200b}ite"),
+    ("gr\u{fc}n", "gru\u{308}n"),
+  )
+  expect with_rules("if C=c/c then {one}\nif P=p/p then {other}") fails Problem {
+    line: 5,
+    message: _,
+  }
+}
