@@ -1,0 +1,71 @@
+// Tests that a crop means what its reader sees, or else is refused.
+
+import unicode
+import /src/crop { Crop }
+import /src/input { Problem }
+
+// Each of these has two names, X and Y, where the same name would mean something else.
+const places_for_two_names = [
+  "gene X a b\ngene Y a b",
+  "gene A X Y",
+  "gene A a b\ntrait X\notherwise v\ntrait Y\notherwise v",
+  "gene A a b\ntrait t\nif A=a/a then X\nif A=b/b then Y\notherwise v",
+  "gene A a b\ntrait t\nif A=a/a then X\notherwise Y",
+]
+
+fn with_names(description: Str, one: Str, other: Str) -> Text {
+  description.split('X').map(piece => piece.replace("Y", other)).join(one)
+}
+
+fn chars_with(property: Str) -> List<Char> {
+  ranges = unicode.property_ranges(property) else panic("Unicode has this property")
+  var found = List<Char>()
+  for range in ranges.chunks(2) {
+    for code in range[0]..=range[1] {
+      found.push(Char.of(u32(code)) else panic("it's a character"))
+    }
+  }
+
+  found
+}
+
+// The separators of words are left out, since they aren't part of the name beside them.
+fn unseen_chars() -> List<Char> {
+  ["White_Space", "Cc", "Default_Ignorable_Code_Point"]
+    .flat_map(property => chars_with(property))
+    .filter(c => c is not ' ' | '\t' | '\n' | '\r' | '\u{c}')
+}
+
+test "a character that can't be seen never makes one name into two" {
+  description = places_for_two_names[each(0..places_for_two_names.size)]
+  for c in unseen_chars() {
+    for disguised in ["{c}red", "r{c}ed", "red{c}"] {
+      expect Crop.compile(with_names(description, "red", disguised)) fails Problem { .. }
+      expect Crop.compile(with_names(description, disguised, "red")) fails Problem { .. }
+    }
+  }
+}
+
+test "the way that an accent is typed never makes one name into two" {
+  description = places_for_two_names[each(0..places_for_two_names.size)]
+  for letter in chars_with(each("Latin", "Greek", "Cyrillic", "Hiragana")) {
+    apart = unicode.nfd("{letter}")
+    if apart == "{letter}" { continue }
+    expect Crop.compile(with_names(description, "{letter}", apart)) fails Problem { .. }
+    expect Crop.compile(with_names(description, apart, "{letter}")) fails Problem { .. }
+  }
+}
+
+test "names that look different are accepted, in any script" {
+  // The Persian word has a zero-width character, as it should.
+  (one, other) = each(
+    ("red", "Red"),
+    ("grun", "gr\u{fc}n"),
+    ("gru\u{308}n", "gru\u{301}n"),
+    ("a2", "a\u{b2}"),
+    ("白", "紫"),
+    ("کم\u{200c}رنگ", "سبز"),
+  )
+  description = places_for_two_names[each(0..places_for_two_names.size)]
+  expect Crop.compile(with_names(description, one, other)) succeeds
+}
