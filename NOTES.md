@@ -32,7 +32,10 @@
   two linked genes has two kinds, and one of unlinked genes has one.
 - Offspring are sorted by their versions' order in the map, and phenotypes with the likeliest first.
   What can't occur isn't listed. A crop with no traits has one phenotype, whose text is empty.
-- Text is UTF-8. Names are case-sensitive, can't be `_`, and can't contain a space, `=`, `/` or `#`.
+- Text is UTF-8. Names are case-sensitive, can't be `_`, and can't contain `=`, `/`, `#`, a control
+  character or any kind of space.
+- A crop is refused if two of its words differ only by an invisible character, or by whether an accent
+  is part of its letter. A plant or a target has to spell a name just as the crop does.
 - A written chance has at most 18 decimal places, or 16 as a percentage, and no sign or exponent. Each
   side of a written fraction is below 2^63.
 - A chance that's too small for a double gives 0.0, though it's possible and its text is exact. A

@@ -3,6 +3,7 @@
 import ./gene_map { Gene, add_gene, add_link, starts_unlinked }
 import ./input { Problem, as_text, check_name, refuse }
 import ./plant { Plant, is_plant_of, read_plant, write_plant }
+import ./spellings { Spellings }
 import ./traits { Rule, Trait, add_rule, ask_only_about }
 
 // A compiled gene map, with its trait rules.
@@ -30,7 +31,12 @@ export fn Crop.compile(description: [u8]) -> Crop fails Problem {
 }
 
 // The part of a description that has been read so far.
-type Draft { genes: List<Gene> = [], traits: List<Trait> = [], open_trait: OpenTrait? = none }
+type Draft {
+  genes: List<Gene> = [],
+  traits: List<Trait> = [],
+  open_trait: OpenTrait? = none,
+  spellings: Spellings = Spellings.new(),
+}
 
 // A trait whose `otherwise` line is still to come.
 type OpenTrait { name: Text, line: Int, rules: List<Rule> = [] }
@@ -48,6 +54,8 @@ fn Draft.read_line(edit self, text: Str, line: Int) {
 
   (before_comment, _) = text.cut('#')
   words = before_comment.words().list()
+  for word in words { @spellings.add(word, line) }
+
   keyword = words.first() else return
   if keyword is "gene" | "link" | "trait" and @open_trait is some(open) {
     refuse("{open.name} has no 'otherwise' line")

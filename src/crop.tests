@@ -29,6 +29,13 @@ expect problem_with(each("gene", "gene D")) == "4: expected 'gene NAME VERSION..
 expect problem_with("gene A x") == "4: there's already a gene named 'A'"
 expect problem_with("gene D d d") == "4: D already has a version named 'd'"
 expect problem_with(each("gene D _", "gene D D/d", "gene D=E d")).contains("can't be a name")
+
+expect problem_with("gene D D\u{a0}d")
+  == "4: a name can't contain U+00A0, which is a space or a control character"
+
+expect problem_with("gene D B\u{200b}")
+  == "4: 'B\u{200b}' looks like a word on line 2, but has other characters"
+
 expect problem_with("link A B") == "4: expected 'link GENE GENE CHANCE'"
 expect problem_with("link A D 1%") == "4: there's no gene named 'D'"
 expect problem_with("link A C 1%") == "4: A and C aren't neighbors"

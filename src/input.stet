@@ -12,9 +12,19 @@ pub fn refuse(take message: Text) -> never { fail Problem { message } }
 // The exports take bytes and call this, because C's process would stop if it passed a bad Str.
 pub fn as_text(bytes: [u8]) -> Str { bytes.utf8() else refuse("the text isn't UTF-8") }
 
-// Refuses a name that couldn't be told from the punctuation in `Color=C/_`.
+// Refuses a name that couldn't be told from the punctuation in `Color=C/_`, or from the space
+// around it.
 pub fn check_name(name: Str) {
   if name == "_" or name.has('=') or name.has('/') {
     refuse("'{name}' can't be a name, which mustn't be _ or contain = or /")
   }
+
+  for c in name.chars {
+    if c.is_space() or c.is_unsafe_to_print() {
+      refuse("a name can't contain {code_of(c)}, which is a space or a control character")
+    }
+  }
 }
+
+// Names a character that can't be seen, as in "U+00A0".
+fn code_of(c: Char) -> Text { "U+{Int(c).hex(4).upper_ascii()}" }

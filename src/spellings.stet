@@ -1,0 +1,30 @@
+// Keeps a crop from having two names that look the same. A trait's values aren't declared, so a
+// second spelling of one would silently take some of its odds.
+
+import unicode
+import ./input { refuse }
+
+// The first spelling of each word, by how the word looks.
+pub type Spellings { first_by_look: Map<Text, Spelling> = Map() }
+
+data Spelling { word: Text, line: Int }
+
+pub fn Spellings.new() -> Spellings { Spellings {} }
+
+// Refuses a word that looks like an earlier one, but isn't.
+pub fn Spellings.add(edit self, word: Str, line: Int) {
+  first = @first_by_look.get_or_insert(look_of(word), Spelling { word, line })
+  if first.word != word {
+    refuse("'{word}' looks like a word on line {first.line}, but has other characters")
+  }
+}
+
+// Leaves out what can't be seen, and joins each accent to its letter.
+fn look_of(word: Str) -> Text {
+  var seen = ""
+  for c in word.chars {
+    if not unicode.is_default_ignorable(c) { seen.push_char(c) }
+  }
+
+  unicode.nfc(seen)
+}
