@@ -70,3 +70,8 @@ expect problem_with("trait t\nif {each("then x", "A=a/a x", "A=a/a then")}")
 
 expect problem_with(each("trait t=u", "trait t\notherwise x=y", "trait t\nif A=a/a then x=y"))
   .contains("can't be a name")
+
+test "a link after a stray line break is refused, and isn't lost in the line before it" {
+  lines = each("# close\rlink A B 1%", "# close\u{2028}link A B 1%", "gene D D d\rlink A B 1%")
+  expect problem_with(lines).starts_with("4: ")
+}
