@@ -69,3 +69,44 @@ test "names that look different are accepted, in any script" {
   description = places_for_two_names[each(0..places_for_two_names.size)]
   expect Crop.compile(with_names(description, one, other)) succeeds
 }
+
+// Every kind of line comes after a comment here, which could swallow it.
+const sample_lines = [
+  "# Peas",
+  "gene A A a",
+  "gene B X x # tall",
+  "gene C C c",
+  "link A B 1%",
+  "# close",
+  "link B C 2% # measured",
+  "trait t # color",
+  "if A=a/a then x # masks B",
+  "if B=x/x then y",
+  "# the rest",
+  "otherwise z # green",
+  "trait u",
+  "otherwise w",
+]
+
+// Puts `odd` before the line at that position, and ends the others with LF.
+fn sample_with_break(at: Int, odd: Str) -> Text {
+  sample_lines[..at].join("\n") + odd + sample_lines[at..].join("\n")
+}
+
+test "whatever ends a line, the next one is read or the crop is refused there" {
+  // These are all the characters at which Unicode says that a line must break.
+  odd = each("\n", "\r", "\u{b}", "\u{c}", "\u{85}", "\u{2028}", "\u{2029}")
+  at = each(1..sample_lines.size)
+  crop = Crop.compile(sample_with_break(at, odd)) catch problem {
+    expect odd != "\n" and problem.line == at
+    return
+  }
+
+  expect crop == Crop.compile(sample_lines.join("\n"))
+}
+
+test "a CR or a page break next to an LF is just white space" {
+  odd = each("\r\n", "\r\r\n", "\n\r", "\n\u{c}\n", "\n\u{c}", "\r \n")
+  crop = Crop.compile(sample_with_break(each(1..sample_lines.size), odd))
+  expect crop == Crop.compile(sample_lines.join("\n"))
+}
