@@ -36,6 +36,8 @@
   character or any kind of space.
 - A crop is refused if two of its words differ only by an invisible character, or by whether an accent
   is part of its letter. A plant or a target has to spell a name just as the crop does.
+- A crop's lines end with LF or CR LF. Any other line break between two pieces of text is refused, even
+  in a comment.
 - A written chance has at most 18 decimal places, or 16 as a percentage, and no sign or exponent. Each
   side of a written fraction is below 2^63.
 - A chance that's too small for a double gives 0.0, though it's possible and its text is exact. A

@@ -1,7 +1,7 @@
 // Compiles the description of a crop.
 
 import ./gene_map { Gene, add_gene, add_link, starts_unlinked }
-import ./input { Problem, as_text, check_name, refuse }
+import ./input { Problem, as_text, check_is_one_line, check_name, refuse }
 import ./plant { Plant, is_plant_of, read_plant, write_plant }
 import ./spellings { Spellings }
 import ./traits { Rule, Trait, add_rule, ask_only_about }
@@ -52,6 +52,7 @@ fn Draft.read_line(edit self, text: Str, line: Int) {
 
   claim @is_consistent()
 
+  check_is_one_line(text)
   (before_comment, _) = text.cut('#')
   words = before_comment.words().list()
   for word in words { @spellings.add(word, line) }

@@ -73,5 +73,5 @@ expect problem_with(each("trait t=u", "trait t\notherwise x=y", "trait t\nif A=a
 
 test "a link after a stray line break is refused, and isn't lost in the line before it" {
   lines = each("# close\rlink A B 1%", "# close\u{2028}link A B 1%", "gene D D d\rlink A B 1%")
-  expect problem_with(lines).starts_with("4: ")
+  expect problem_with(lines).starts_with("4: a line has to end with LF or CR LF, and not with U+")
 }

@@ -1,5 +1,7 @@
 // What the readers of maps, plants and targets share.
 
+import unicode
+
 // Why an input was refused.
 pub data Problem {
   message: Text,
@@ -22,6 +24,16 @@ pub fn check_name(name: Str) {
   for c in name.chars {
     if c.is_space() or c.is_unsafe_to_print() {
       refuse("a name can't contain {code_of(c)}, which is a space or a control character")
+    }
+  }
+}
+
+// Refuses a line that some editors show as two, since the second could be lost in a comment. It
+// isn't read as two, since other editors show it as one.
+pub fn check_is_one_line(line: Str) {
+  for c in unicode.trim(line).chars {
+    if c is '\r' | '\u{b}' | '\u{c}' | '\u{85}' | '\u{2028}' | '\u{2029}' {
+      refuse("a line has to end with LF or CR LF, and not with {code_of(c)}")
     }
   }
 }
