@@ -64,3 +64,10 @@ test "a value that only looks like another is refused, and doesn't take some of 
     message: _,
   }
 }
+
+test "values that contain # are refused, and aren't cut down to one value" {
+  expect with_rules("if C=c/c then shade#1\nif P=p/p then shade#2") fails Problem {
+    line: 4,
+    message: _,
+  }
+}
