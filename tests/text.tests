@@ -110,3 +110,24 @@ test "a CR or a page break next to an LF is just white space" {
   crop = Crop.compile(sample_with_break(each(1..sample_lines.size), odd))
   expect crop == Crop.compile(sample_lines.join("\n"))
 }
+
+test "a name is kept whole, or refused for a character that names can't have" {
+  description = places_for_two_names[each(0..places_for_two_names.size)]
+  c = Char(each(u8('!')..=u8('~')))
+  name = each("red{c}2", "red{c}")
+  crop = Crop.compile(with_names(description, "white", name)) catch _ {
+    expect c is '=' | '/' | '#'
+    return
+  }
+
+  names = crop.genes.flat_map(gene => gene.versions + [gene.name]) + crop.traits.flat_map(
+    about => about.rules.map(rule => rule.value) + [about.name, about.otherwise]
+  )
+  expect names.has(name) and c is not '=' | '/' | '#'
+}
+
+test "a comment can follow any line, and hold anything" {
+  comment = each(" #", "\t#x", " ## a#b", " # gene Z z", " # a=b/c\u{a0}\u{200b}A")
+  crop = Crop.compile(sample_lines.map(line => line + comment).join("\n"))
+  expect crop == Crop.compile(sample_lines.join("\n"))
+}
