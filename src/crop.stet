@@ -53,8 +53,7 @@ fn Draft.read_line(edit self, text: Str, line: Int) {
   claim @is_consistent()
 
   check_is_one_line(text)
-  (before_comment, _) = text.cut('#')
-  words = before_comment.words().list()
+  words = words_before_comment(text)
   for word in words { @spellings.add(word, line) }
 
   keyword = words.first() else return
@@ -73,6 +72,21 @@ fn Draft.read_line(edit self, text: Str, line: Int) {
     "otherwise" => @end_trait(words[1..])
     else => refuse("a line can't begin with '{keyword}'")
   }
+}
+
+// A # inside a word is refused, since a comment there would make `white#1` and `white#2` one name.
+fn words_before_comment(text: Str) -> List<Str> {
+  var words = List<Str>()
+  for word in text.words() {
+    if word.starts_with("#") { break }
+    if word.has('#') {
+      refuse("'{word}' can't contain #, and a comment needs a space before it")
+    }
+
+    words.push(word)
+  }
+
+  words
 }
 
 fn Draft.begin_trait(edit self, words: [Str], line: Int) {

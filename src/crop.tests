@@ -36,6 +36,9 @@ expect problem_with("gene D D\u{a0}d")
 expect problem_with("gene D B\u{200b}")
   == "4: 'B\u{200b}' looks like a word on line 2, but has other characters"
 
+expect problem_with("link A B 1%# close")
+  == "4: '1%#' can't contain #, and a comment needs a space before it"
+
 expect problem_with("link A B") == "4: expected 'link GENE GENE CHANCE'"
 expect problem_with("link A D 1%") == "4: there's no gene named 'D'"
 expect problem_with("link A C 1%") == "4: A and C aren't neighbors"
