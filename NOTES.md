@@ -9,6 +9,17 @@
   recombination fraction, for which a half means unlinked, so a larger one is refused.
 - **Does one crossover make another less likely?** SPEC.md gives only chances for neighbors, so each
   gap is independent of the others, and the same in both parents. Plants have two copies of a gene.
+- **Should a plant remember its crop?** It only holds positions in each gene's list of versions. So one
+  that's read as `A=A/A` under `gene A A a` is taken for `A=new/new` under `gene A new A a`, with no
+  warning. Refusing it would take another field in `odds_Plant`.
+- **Should a trait declare its values?** It doesn't, so `whte` or `White` in one rule is a new value,
+  and takes some of the odds of `white`. Likewise `link A B 1%` at the end of a `gene` line is just
+  four more versions. Catching these would change the format.
+- **Should a rule be refused if several earlier ones mask it between them?** It's accepted. After
+  `if A=A/_` and `if A=a/a`, a third rule can never apply, and its value is "impossible" in every cross.
+- **Should a bad fraction of the caller's own be refused?** One with a zero denominator or a zero top
+  limb stops the process outside `odds_TRY`, which is an exception to rule 7. The library never makes
+  one. Refusing it would change what the two calls on fractions take and return.
 
 ## Rules that must always hold
 1. The offspring's proportions are exact fractions, and they add up to one.
@@ -25,8 +36,7 @@
 - A confidence has to be above 0 and below 1, even if the target is certain or impossible.
 - A target that's empty, names a trait twice, or names an unknown trait or value is refused. It isn't
   called impossible.
-- A trait's rule is refused if a single earlier rule always masks it. One that several earlier rules
-  mask between them is accepted.
+- A trait's rule is refused if a single earlier rule always masks it.
 - A rule can ask about a gene only once, and has to name at least one of its versions.
 - Offspring are one kind if they have the same chromosomes, whichever parent gave which. So a hybrid of
   two linked genes has two kinds, and one of unlinked genes has one.

@@ -58,17 +58,22 @@ dist/c/odds.h documents each call, and [predict.c](hosts/c/predict.c) uses them 
 | `odds_Ratio_parse` | A confidence from text. `(odds_Ratio){95, 100}` also works | Nothing |
 | `odds_Fraction_text`, `odds_Fraction_to_float` | A chance in lowest terms, or the nearest double | `odds_drop_Text` |
 
-Bad input gives a result whose `failed` has a message, and for a crop a line number. Free that with
-`odds_drop_Problem`. Threads may share a crop or a progeny. The largest cross has a million kinds of
-offspring, and takes a few seconds and about 1.1 GB. Running out of memory ends the process, unless the
-call is inside `odds_TRY`. Leave a call a little over 1 MiB of stack. If you fill in an `odds_Fraction`
-yourself, keep to its conditions in odds.h, since one with a zero denominator stops the process.
+Bad input gives a result whose `failed` has a message, and for a crop a line number, which is 0 if the
+crop has no genes or isn't UTF-8. Free that with `odds_drop_Problem`.
+
+**Keep a pedigree's plants as text.** An `odds_Plant` holds only the positions of its versions, so it
+means something else to a crop whose genes or versions are in another order, and isn't refused.
+
+Threads may share a crop or a progeny. The largest cross has a million kinds of offspring, and takes a
+few seconds and about 1.1 GB. Running out of memory ends the process, unless the call is inside
+`odds_TRY`. Leave a call a little over 1 MiB of stack. If you fill in an `odds_Fraction` yourself, keep
+to its conditions in odds.h, since a zero denominator or a zero top limb stops the process too.
 
 ## What's proved
 
 These hold for every call that returns. They start from the compiled crop and the two plants, and judge
 the code by a separate, plain statement of what [links](src/inheritance.stet) and
-[rules](src/masking.stet) mean. They take the arithmetic of Stet's `big` package as given.
+[rules](src/masking.stet) mean. They take Stet's `big` and `unicode` packages as given.
 
 - The offspring's chances are each above zero, and add up to exactly one. So do the phenotypes'.
 - Swapping the parents changes nothing.
@@ -82,7 +87,8 @@ the code by a separate, plain statement of what [links](src/inheritance.stet) an
 - The seed count is the smallest n for which 1 - (1 - chance)^n reaches the confidence, with no rounding
   error. A plan says `too_rare` only if 2^63 - 1 seeds aren't enough.
 - Two parents are accepted exactly when each has two of the crop's versions of each gene, and no other
-  genes. A plan is refused exactly when its target is, or the confidence isn't above 0 and below 1.
+  genes. Versions are compared by position, so nothing shows that a plant was read with this crop.
+- A plan is refused exactly when its target is, or the confidence isn't above 0 and below 1.
 - Compiling a crop, reading or writing a plant, reading a chance and listing the phenotypes always end
   and never panic, given enough memory. A cross always ends.
 
@@ -90,7 +96,8 @@ the code by a separate, plain statement of what [links](src/inheritance.stet) an
 
 - That the text of a crop, a plant or a chance is read as it's meant, which texts and targets are
   refused, and how a plant is written. Whole crosses, from text to plan, are compared with textbook
-  ratios, and with a plain model on maps of up to ten genes and four traits.
+  ratios, and with a plain model on maps of up to ten genes and four traits. Names that look the same,
+  odd line breaks and comments have tests of their own.
 - The order of the offspring and of the phenotypes.
 - A fraction's text in lowest terms, and its nearest double, including those far over 64 bits.
 - That a cross never panics, and that a plan and a fraction's text or double end and never panic. The

@@ -38,7 +38,7 @@ test "an offspring can be the next parent" {
   expect second.offspring().map(kind => kind.chance.text()) == ["1/20", "9/20", "9/20", "1/20"]
 }
 
-test "a parent from another crop is refused" {
+test "a parent from a crop with fewer genes is refused" {
   crop = Crop.compile(two_genes)
   ours = crop.read_plant(hybrid)
   stranger = Crop.compile("gene A A a").read_plant("A=A/a")
