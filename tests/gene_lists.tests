@@ -1,5 +1,6 @@
 // Tests that a plant belongs to the gene list that it was read or bred with.
 
+import random { Rng }
 import /src/chance { Ratio }
 import /src/crop { Crop }
 import /src/input { Problem }
@@ -64,4 +65,102 @@ test "a crop with the same list accepts a plant, whatever its links, traits and 
   )
   progeny = Progeny.of(second, first.read_plant("A=A/a B=B/b"), first.read_plant("A=a/a B=b/b"))
   expect advice(progeny, "t=x") == "6 seeds at 9/20"
+}
+
+// Each gene's name, and then its versions.
+type GeneList = List<List<Text>>
+type GeneCount = Int where 1 <= it <= 10
+
+fn plain_crop(genes: GeneList) -> Crop {
+  Crop.compile(genes.map(words => "gene {words.join(" ")}").join("\n"))
+}
+
+// Has other spacing, comments, a trait and links, none of which are part of the list.
+fn dressed_crop(genes: GeneList) -> Crop {
+  var text = "# Peas\r\n"
+  for at, words in genes {
+    text += "  gene\t{words.join("  ")} # number {at}\r\n"
+    text += "trait t{at}\nif {words[0]}={words[1]}/_ then x\notherwise y\n"
+    if at > 0 { text += "link {genes[at - 1][0]} {words[0]} {at}%\n" }
+  }
+
+  Crop.compile(text)
+}
+
+// Only the last gene is mixed, which keeps a cross small.
+fn plant_text(genes: GeneList) -> Text {
+  pairs = genes.map(words => {
+    right = if words == genes[genes.size - 1] { words[words.size - 1] } else { words[1] }
+    "{words[0]}={words[1]}/{right}"
+  })
+
+  pairs.join(" ")
+}
+
+// Tries a plant of the first list, its children and its grandchildren on a crop with the second.
+fn expect_accepted_only_by_its_list(genes: GeneList, other_genes: GeneList) {
+  (crop, other) = (plain_crop(genes), dressed_crop(other_genes))
+  own = other.read_plant(plant_text(other_genes))
+  var family: List<Plant> = [crop.read_plant(plant_text(genes))]
+  for _ in 0..2 {
+    progeny = Progeny.of(crop, family[0], family[family.size - 1])
+    family.append(progeny.offspring().map(kind => kind.plant))
+  }
+
+  for plant in family {
+    if genes == other_genes {
+      expect other.write_plant(plant) == crop.write_plant(plant)
+      expect Progeny.of(other, plant, own) succeeds
+    } else {
+      expect_refused(other, plant, own)
+    }
+  }
+}
+
+// Makes one edit at any place in the list. Some leave it as it was.
+fn edit_once(edit genes: GeneList, edit rng: Rng) {
+  (at, other) = (rng.below(genes.size), rng.below(genes.size))
+  size = genes[at].size
+  (version, other_version) = (1 + rng.below(size - 1), 1 + rng.below(size - 1))
+  match rng.below(8) {
+    0 => genes.swap(at, other)
+    1 => genes[at].swap(version, other_version)
+    2 => genes[at][rng.below(size)] += "x"
+    3 => genes[at][version] = genes[at][version].upper_ascii()
+    4 => genes[at].insert(1 + rng.below(size), "new")
+    5 if size > 2 => _ = genes[at].remove(version)
+    6 if genes.size < 10 => genes.insert(rng.below(genes.size + 1), ["New", "v0"])
+    7 if genes.size > 1 => _ = genes.remove(at)
+    else => {}
+  }
+}
+
+test "a plant is accepted exactly when an edit left its list alone" (seed: u64, count: GeneCount) {
+  var rng = random.new(seed)
+  genes: GeneList = List.filled_by(count, at => {
+    List.filled_by(2 + rng.below(4), word => if word == 0 { "G{at}" } else { "v{word}" })
+  })
+
+  var edited = copy genes
+  edit_once(edit edited, edit rng)
+  expect_accepted_only_by_its_list(genes, edited)
+}
+
+// Returns every way to cut the letters into names, and those into genes.
+fn lists_spelled(letters: Str) -> List<GeneList> {
+  var texts: List<Text> = [letters[..1]]
+  for letter in letters[1..].chars {
+    texts = texts.flat_map(text => ["", " ", "\n"].map(gap => "{text}{gap}{letter}"))
+  }
+
+  lists = texts.map(text => text.lines().map(line => line.words().map(word => "{word}")))
+  lists.filter(genes => genes.all(words => words.size >= 2))
+}
+
+test "lists that differ only in where a name or a gene ends are told apart" {
+  lists = lists_spelled("abcde")
+  expect lists.size == 21
+  for genes in lists {
+    for other in lists { expect_accepted_only_by_its_list(genes, other) }
+  }
 }
