@@ -9,9 +9,6 @@
   recombination fraction, for which a half means unlinked, so a larger one is refused.
 - **Does one crossover make another less likely?** SPEC.md gives only chances for neighbors, so each
   gap is independent of the others, and the same in both parents. Plants have two copies of a gene.
-- **Should a plant remember its crop?** It only holds positions in each gene's list of versions. So one
-  that's read as `A=A/A` under `gene A A a` is taken for `A=new/new` under `gene A new A a`, with no
-  warning. Refusing it would take another field in `odds_Plant`.
 - **Should a trait declare its values?** It doesn't, so `whte` or `White` in one rule is a new value,
   and takes some of the odds of `white`. Likewise `link A B 1%` at the end of a `gene` line is just
   four more versions. Catching these would change the format.
@@ -31,6 +28,7 @@
 6. The proportions follow my map and my rules: linked genes travel together as often as I said, and a
    masked gene doesn't show.
 7. A mistake in my input is refused with a reason. It never gives odds, or crashes the planning program.
+8. A plant is never taken for one with other genes or versions than it was read or bred with.
 
 ## Other rules
 - A confidence has to be above 0 and below 1, even if the target is certain or impossible.

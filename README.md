@@ -61,8 +61,17 @@ dist/c/odds.h documents each call, and [predict.c](hosts/c/predict.c) uses them 
 Bad input gives a result whose `failed` has a message, and for a crop a line number, which is 0 if the
 crop has no genes or isn't UTF-8. Free that with `odds_drop_Problem`.
 
-**Keep a pedigree's plants as text.** An `odds_Plant` holds only the positions of its versions, so it
-means something else to a crop whose genes or versions are in another order, and isn't refused.
+**A plant belongs to the gene list that it was read or bred with:** the genes' names and each gene's
+versions, in order. Any crop with that list accepts it, whatever its links, traits, spacing and comments,
+and even after the first crop is freed. Any other crop refuses to cross or write it. So keep a pedigree's
+plants as text too, and read them again after you edit a `gene` line.
+
+An `odds_Plant` has the list's `fingerprint`, which is a SHA-256 hash, and its versions' positions in the
+list, counting from 0. To fill one in yourself, copy the fingerprint of any plant that was read or bred
+with the list that your positions refer to. If you store the positions, store the fingerprint with them.
+
+    odds_Pair pairs[] = {{0, 1}, {0, 0}, {1, 1}};  // Color=C/c Pigment=P/P Pollen=l/l
+    odds_Plant plant = {.pairs = {pairs, 3, 0}, .fingerprint = other_plant.fingerprint};
 
 Threads may share a crop or a progeny. The largest cross has a million kinds of offspring, and takes a
 few seconds and about 1.1 GB. Running out of memory ends the process, unless the call is inside
@@ -73,7 +82,7 @@ to its conditions in odds.h, since a zero denominator or a zero top limb stops t
 
 These hold for every call that returns. They start from the compiled crop and the two plants, and judge
 the code by a separate, plain statement of what [links](src/inheritance.stet) and
-[rules](src/masking.stet) mean. They take Stet's `big` and `unicode` packages as given.
+[rules](src/masking.stet) mean. They take Stet's `big`, `unicode` and `sha256` as given.
 
 - The offspring's chances are each above zero, and add up to exactly one. So do the phenotypes'.
 - Swapping the parents changes nothing.
@@ -86,8 +95,9 @@ the code by a separate, plain statement of what [links](src/inheritance.stet) an
   names. Otherwise it has the chance that a seed does.
 - The seed count is the smallest n for which 1 - (1 - chance)^n reaches the confidence, with no rounding
   error. A plan says `too_rare` only if 2^63 - 1 seeds aren't enough.
-- Two parents are accepted exactly when each has two of the crop's versions of each gene, and no other
-  genes. Versions are compared by position, so nothing shows that a plant was read with this crop.
+- Every plant that's read or bred has the fingerprint of its crop's gene list. A crop crosses or writes
+  a plant exactly when it has that crop's fingerprint, two of its versions of each gene, and no other
+  genes. That the fingerprint tells lists apart is only tested.
 - A plan is refused exactly when its target is, or the confidence isn't above 0 and below 1.
 - Compiling a crop, reading or writing a plant, reading a chance and listing the phenotypes always end
   and never panic, given enough memory. A cross always ends.
@@ -98,6 +108,8 @@ the code by a separate, plain statement of what [links](src/inheritance.stet) an
   refused, and how a plant is written. Whole crosses, from text to plan, are compared with textbook
   ratios, and with a plain model on maps of up to ten genes and four traits. Names that look the same,
   odd line breaks and comments have tests of their own.
+- That a fingerprint changes with any edit to the gene list, and with nothing else. That also relies on
+  SHA-256, for which no two texts with the same hash are known.
 - The order of the offspring and of the phenotypes.
 - A fraction's text in lowest terms, and its nearest double, including those far over 64 bits.
 - That a cross never panics, and that a plan and a fraction's text or double end and never panic. The

@@ -25,7 +25,7 @@ pub type Progeny { crop: Crop, kinds: List<Offspring>, denominator: Nat }
   claim is_distribution(@kinds, @denominator) and @denominator.value() > 0
   claim every kind in @kinds { is_plant_of(kind.plant, @crop.genes) }
 
-// Crosses two plants. To self a plant, pass it twice.
+// Crosses two plants. To self a plant, pass it twice. A plant from another gene list is refused.
 export fn Progeny.of(crop: Crop, first: Plant, second: Plant) -> Progeny fails Problem {
   claim terminates
   claim succeeds == (is_plant_of(first, crop.genes) and is_plant_of(second, crop.genes))
@@ -39,8 +39,8 @@ export fn Progeny.of(crop: Crop, first: Plant, second: Plant) -> Progeny fails P
 
   claim if succeeds { identical(result.crop, crop) }
 
-  check_fits(first, crop.genes)
-  check_fits(second, crop.genes)
+  check_fits(first, crop.genes, crop.fingerprint)
+  check_fits(second, crop.genes, crop.fingerprint)
 
   // Putting the parents in a fixed order rules out any effect of swapping them.
   (mother, father) = if second < first { (second, first) } else { (first, second) }

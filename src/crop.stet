@@ -1,13 +1,18 @@
 // Compiles the description of a crop.
 
-import ./gene_map { Gene, add_gene, add_link, starts_unlinked }
+import ./gene_map { Fingerprint, Gene, add_gene, add_link, fingerprint_of, starts_unlinked }
 import ./input { Problem, as_text, check_is_one_line, check_name, refuse }
 import ./plant { Plant, is_plant_of, read_plant, write_plant }
 import ./spellings { Spellings }
 import ./traits { Rule, Trait, add_rule, ask_only_about }
 
 // A compiled gene map, with its trait rules.
-pub type Crop { pub readonly genes: List<Gene>, pub readonly traits: List<Trait> }
+pub type Crop {
+  pub readonly genes: List<Gene>,
+  pub readonly fingerprint: Fingerprint,
+  pub readonly traits: List<Trait>,
+}
+  claim @fingerprint == fingerprint_of(@genes)
   claim starts_unlinked(@genes)
   claim every about in @traits { ask_only_about(about.rules, @genes.size) }
 
@@ -27,7 +32,7 @@ export fn Crop.compile(description: [u8]) -> Crop fails Problem {
   }
 
   if draft.genes.is_empty() { refuse("the map has no genes") }
-  Crop { genes: draft.genes, traits: draft.traits }
+  Crop { genes: draft.genes, fingerprint: fingerprint_of(draft.genes), traits: draft.traits }
 }
 
 // The part of a description that has been read so far.
@@ -110,13 +115,14 @@ export fn Crop.read_plant(self, text: [u8]) -> Plant fails Problem {
   claim terminates
   claim if succeeds { is_plant_of(result, @genes) }
 
-  read_plant(@genes, as_text(text))
+  read_plant(@genes, @fingerprint, as_text(text))
 }
 
-// Writes a plant as `read_plant` reads it.
+// Writes a plant as `read_plant` reads it. A plant from another gene list is refused.
 export fn Crop.write_plant(self, plant: Plant) -> Text fails Problem {
   claim never panics
   claim terminates
+  claim succeeds == is_plant_of(plant, @genes)
 
-  write_plant(@genes, plant)
+  write_plant(@genes, @fingerprint, plant)
 }

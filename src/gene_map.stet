@@ -1,5 +1,6 @@
 // A crop's genes in map order, and how tightly each is linked to the one before it.
 
+import sha256 { sha256 }
 import ./chance { Ratio }
 import ./input { check_name, refuse }
 
@@ -20,6 +21,18 @@ pub fn Gene.gap(self) -> Gap { @link else unlinked }
 
 // The first gene has no gene before it to be linked to.
 pub spec fn starts_unlinked(genes: [Gene]) -> Bool { genes.size == 0 or genes[0].link is none }
+
+// Stands for a gene list, which is the genes' names and each gene's versions, in order. It's a hash
+// and not the list itself, since each of a cross's million offspring has one.
+pub data Fingerprint { sha256: [u8; 32] }
+
+Fingerprint is Ordered
+
+// No name has a space or a line break, so two lists never give the same text to hash.
+pub fn fingerprint_of(genes: [Gene]) -> Fingerprint {
+  lines = genes.map(gene => "{gene.name} {gene.versions.join(" ")}")
+  Fingerprint { sha256: sha256(lines.join("\n")) }
+}
 
 pub fn find_gene(genes: [Gene], name: Str) -> Size {
   claim if succeeds { result < genes.size }

@@ -6,7 +6,7 @@
 
 import ./chance { Fraction }
 import ./gametes { Gamete }
-import ./gene_map { Gene }
+import ./gene_map { Fingerprint, Gene }
 import ./plant { Pair, Plant }
 
 // The odds that a gamete takes this gene from the same side as the gene before it, or the other.
@@ -52,14 +52,18 @@ pub spec fn gamete_weight(gamete: Gamete, genes: [Gene], parent: Plant) -> Int {
     .sum(sides => if gamete_on(sides, parent) == gamete { sides_weight(sides, genes) } else { 0 })
 }
 
-// The plant that has the egg's versions on the left, and the pollen's on the right.
+// The plant that has the egg's versions on the left, and the pollen's on the right. Its fingerprint
+// is blank, since its kind and its traits depend only on its pairs.
 pub spec fn joined(egg: Gamete, pollen: Gamete) -> Plant {
   opaque
 
   claim result.pairs.size == min(egg.versions.size, pollen.versions.size)
 
   places = range_list(0, min(egg.versions.size, pollen.versions.size))
-  Plant { pairs: places.map(at => Pair { left: egg.versions[at], right: pollen.versions[at] }) }
+  Plant {
+    pairs: places.map(at => Pair { left: egg.versions[at], right: pollen.versions[at] }),
+    fingerprint: Fingerprint { sha256: [0; 32] },
+  }
 }
 
 // One way that a seed can come about. Its weight is 0 if it needs a crossover that never happens.

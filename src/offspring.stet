@@ -5,7 +5,7 @@ part proofs/kinds, proofs/chances, proofs/outcome
 import big { Nat }
 import ./chance { Fraction }
 import ./gametes { Gamete, comes_from, gamete_denominator, gametes, whole }
-import ./gene_map { Gene, starts_unlinked }
+import ./gene_map { Fingerprint, Gene, starts_unlinked }
 import ./inheritance {
   Seed, all_seeds, all_sides, chromosome, gamete_on, gamete_weight, is_same_kind, is_turned, joined,
   kind_weight, seed_on, seeds_from, sides_weight,
@@ -17,12 +17,14 @@ import ./tally { add_weight, total_weight, weight_in }
 // One kind of offspring, and the chance that a seed is of that kind.
 pub data Offspring { plant: Plant, chance: Fraction }
 
-// Says that the child has every gene, with one version of it from each parent.
+// Says that the child has its parents' gene list, and one version of each gene from each parent.
 pub spec fn is_child_of(child: Plant, first: Plant, second: Plant) -> Bool {
-  child.pairs.size == first.pairs.size == second.pairs.size and every at, pair in child.pairs {
-    (carries(first.pairs[at], pair.left) and carries(second.pairs[at], pair.right))
-      or (carries(second.pairs[at], pair.left) and carries(first.pairs[at], pair.right))
-  }
+  child.fingerprint == first.fingerprint == second.fingerprint
+    and child.pairs.size == first.pairs.size == second.pairs.size
+    and every at, pair in child.pairs {
+      (carries(first.pairs[at], pair.left) and carries(second.pairs[at], pair.right))
+        or (carries(second.pairs[at], pair.left) and carries(first.pairs[at], pair.right))
+    }
 }
 
 // This isn't `Pair.has`, so that a slip in that code can't change the claims too.
@@ -74,7 +76,7 @@ pub spec fn has_each_kind_once(offspring: [Offspring], genes: [Gene]) -> Bool {
 // share.
 pub fn list_offspring(genes: [Gene], mother: Plant, father: Plant) -> (List<Offspring>, Nat) {
   require mother.pairs.size == genes.size, father.pairs.size == genes.size
-  proved require starts_unlinked(genes)
+  proved require starts_unlinked(genes), mother.fingerprint == father.fingerprint
 
   claim is_distribution(result.0, result.1) and result.1.value() > 0
   claim every kind in result.0 { is_child_of(kind.plant, mother, father) }
@@ -94,13 +96,13 @@ pub fn list_offspring(genes: [Gene], mother: Plant, father: Plant) -> (List<Offs
   }
 
   offspring.sort_with((one, other) => one.plant < other.plant)
-  proof standard_kinds_differ(offspring, genes)
+  proof standard_kinds_differ(offspring, genes, mother.fingerprint)
   (offspring, denominator)
 }
 
 fn tally_children(genes: [Gene], mother: Plant, father: Plant) -> Map<Plant, Nat> {
   require mother.pairs.size == genes.size, father.pairs.size == genes.size
-  proved require starts_unlinked(genes)
+  proved require starts_unlinked(genes), mother.fingerprint == father.fingerprint
 
   claim total_weight(result) == whole(genes) * whole(genes)
   claim every plant: Plant {
@@ -141,7 +143,16 @@ fn tally_children(genes: [Gene], mother: Plant, father: Plant) -> Map<Plant, Nat
 
       invariant has_only_children(tally, genes, mother, father)
 
-      add_child(edit tally, genes, egg.key, grain.key, egg.value.mul(grain.value))
+      prove comes_from(egg.key.versions, mother.pairs)
+        and comes_from(grain.key.versions, father.pairs)
+      add_child(
+        edit tally,
+        genes,
+        mother.fingerprint,
+        egg.key,
+        grain.key,
+        egg.value.mul(grain.value),
+      )
     }
   }
 
@@ -155,7 +166,14 @@ fn tally_children(genes: [Gene], mother: Plant, father: Plant) -> Map<Plant, Nat
   tally
 }
 
-fn add_child(edit tally: Map<Plant, Nat>, genes: [Gene], egg: Gamete, pollen: Gamete, weight: Nat) {
+fn add_child(
+  edit tally: Map<Plant, Nat>,
+  genes: [Gene],
+  fingerprint: Fingerprint,
+  egg: Gamete,
+  pollen: Gamete,
+  weight: Nat,
+) {
   require egg.versions.size == genes.size, pollen.versions.size == genes.size
 
   claim every plant: Plant {
@@ -163,7 +181,7 @@ fn add_child(edit tally: Map<Plant, Nat>, genes: [Gene], egg: Gamete, pollen: Ga
       == tallied_weight(plant, old tally, genes) + weight.value() * gives(plant, egg, pollen, genes)
   }
 
-  child = fertilize(genes, egg, pollen)
+  child = fertilize(genes, fingerprint, egg, pollen)
   prove every plant: Plant {
     is_same_kind(child, plant, genes) == is_same_kind(joined(egg, pollen), plant, genes)
   }
@@ -174,10 +192,10 @@ fn add_child(edit tally: Map<Plant, Nat>, genes: [Gene], egg: Gamete, pollen: Ga
 // Joins two gametes. It doesn't matter which parent a chromosome came from, so each group of linked
 // genes is turned to put the earlier version on the left, at the first gene whose versions differ.
 // Plants that would breed alike are then equal, and those that wouldn't are kept apart.
-fn fertilize(genes: [Gene], egg: Gamete, pollen: Gamete) -> Plant {
+fn fertilize(genes: [Gene], fingerprint: Fingerprint, egg: Gamete, pollen: Gamete) -> Plant {
   require egg.versions.size == genes.size, pollen.versions.size == genes.size
 
-  claim result.pairs.size == genes.size
+  claim result.pairs.size == genes.size and result.fingerprint == fingerprint
   claim every at, pair in result.pairs { pair.is_made_of(egg.versions[at], pollen.versions[at]) }
   claim is_same_kind(result, joined(egg, pollen), genes) and is_standard(result.pairs, genes)
 
@@ -202,5 +220,5 @@ fn fertilize(genes: [Gene], egg: Gamete, pollen: Gamete) -> Plant {
     pairs.push(Pair { left, right })
   }
 
-  Plant { pairs }
+  Plant { pairs, fingerprint }
 }

@@ -1,6 +1,6 @@
 // A plant's genes, and how they're written, as in `Color=C/c Pollen=l/L`.
 
-import ./gene_map { Gene, find_gene }
+import ./gene_map { Fingerprint, Gene, find_gene, fingerprint_of }
 import ./input { refuse }
 
 // A plant's two copies of a gene, as positions in that gene's list of versions.
@@ -15,16 +15,22 @@ pub fn Pair.is_made_of(self, one: Int, other: Int) -> Bool {
   (@left == one and @right == other) or (@left == other and @right == one)
 }
 
-// A pair for each gene, in map order. The left versions of linked genes lie on one chromosome, and
-// the right versions on the other.
-pub data Plant { pairs: List<Pair> }
+pub data Plant {
+  // A pair for each gene, in map order. The left versions of linked genes lie on one chromosome,
+  // and the right versions on the other.
+  pairs: List<Pair>,
+  // The gene list that the plant was read or bred with. Its positions mean nothing in any other.
+  fingerprint: Fingerprint,
+}
 
 Plant is Ordered
 
-// Says that the plant has each of these genes and no other, with two of that gene's versions. This
-// isn't `fits`, so that a slip in that code can't change the claims too.
+// Says that the plant belongs to this gene list, and has each of its genes and no other, with two
+// of that gene's versions. This isn't `fits`, so that a slip there can't change the claims too.
 pub spec fn is_plant_of(plant: Plant, genes: [Gene]) -> Bool {
-  plant.pairs.size == genes.size and every at, gene in genes { is_pair_of(plant.pairs[at], gene) }
+  plant.fingerprint == fingerprint_of(genes)
+    and plant.pairs.size == genes.size
+    and every at, gene in genes { is_pair_of(plant.pairs[at], gene) }
 }
 
 spec fn is_pair_of(pair: Pair, gene: Gene) -> Bool {
@@ -37,9 +43,15 @@ fn fits(plant: Plant, genes: [Gene]) -> Bool {
   }
 }
 
-// C can fill in a Plant itself, so each export that takes one checks it.
-pub fn check_fits(plant: Plant, genes: [Gene]) {
+// C can keep a Plant from another crop, or fill one in, so each export that takes one checks it.
+pub fn check_fits(plant: Plant, genes: [Gene], fingerprint: Fingerprint) {
+  proved require fingerprint == fingerprint_of(genes)
+
   claim succeeds == is_plant_of(plant, genes)
+
+  if plant.fingerprint != fingerprint {
+    refuse("the plant is from another gene list, so read it again from its text")
+  }
 
   if not fits(plant, genes) {
     refuse("the plant doesn't have this crop's genes and versions")
@@ -63,7 +75,9 @@ pub fn find_version(gene: Gene, name: Str) -> Int {
 }
 
 // Reads a plant, which has to give every gene once, in any order.
-pub fn read_plant(genes: [Gene], text: Str) -> Plant {
+pub fn read_plant(genes: [Gene], fingerprint: Fingerprint, text: Str) -> Plant {
+  proved require fingerprint == fingerprint_of(genes)
+
   claim if succeeds { is_plant_of(result, genes) }
 
   var given = Map<Int, Pair>()
@@ -85,11 +99,13 @@ pub fn read_plant(genes: [Gene], text: Str) -> Plant {
     pairs.push(given.get(at) else refuse("{gene.name} isn't given"))
   }
 
-  Plant { pairs }
+  Plant { pairs, fingerprint }
 }
 
-pub fn write_plant(genes: [Gene], plant: Plant) -> Text {
-  check_fits(plant, genes)
+pub fn write_plant(genes: [Gene], fingerprint: Fingerprint, plant: Plant) -> Text {
+  proved require fingerprint == fingerprint_of(genes)
+
+  check_fits(plant, genes, fingerprint)
 
   var words = List<Text>()
   for at, gene in genes {

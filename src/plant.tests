@@ -4,7 +4,10 @@ import ./input { Problem }
 fn peas() -> Crop { Crop.compile("gene Color C c\ngene Pollen + long round") }
 
 fn plant(pairs: [(Int, Int)]) -> Plant {
-  Plant { pairs: pairs.map(((left, right)) => Pair { left, right }) }
+  Plant {
+    pairs: pairs.map(((left, right)) => Pair { left, right }),
+    fingerprint: peas().fingerprint,
+  }
 }
 
 expect peas().read_plant(" Pollen=round/+\tColor=C/c\n") == plant([(0, 1), (2, 0)])

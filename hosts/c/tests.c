@@ -41,17 +41,27 @@ static odds_Crop wheat(void) {
   return compile("gene Height T t\ntrait stem\nif Height=T/_ then tall\notherwise dwarf");
 }
 
-// Crosses two plants that C has filled in itself.
-static odds_Progeny cross(const odds_Crop *crop, odds_Pair *first, odds_Pair *second, size_t genes) {
-  odds_ProgenyOrProblem progeny =
-      odds_Progeny_of(crop, &(odds_Plant){{first, genes, 0}}, &(odds_Plant){{second, genes, 0}});
+static odds_Plant read_plant(const odds_Crop *crop, const char *text) {
+  odds_PlantOrProblem plant = odds_Crop_read_plant(crop, bytes(text));
+  CHECK(plant.kind == odds_PlantOrProblem_ok);
+  return plant.ok;
+}
+
+// Crosses two plants that C has filled in itself, with the fingerprint of one that's read from text.
+static odds_Progeny cross(const odds_Crop *crop, const char *any_plant, odds_Pair *first, odds_Pair *second) {
+  odds_Plant sample = read_plant(crop, any_plant);
+  odds_Plant mother = {.pairs = {first, sample.pairs.size, 0}, .fingerprint = sample.fingerprint};
+  odds_Plant father = {.pairs = {second, sample.pairs.size, 0}, .fingerprint = sample.fingerprint};
+  odds_drop_Plant(&sample);
+
+  odds_ProgenyOrProblem progeny = odds_Progeny_of(crop, &mother, &father);
   CHECK(progeny.kind == odds_ProgenyOrProblem_ok);
   return progeny.ok;
 }
 
 static void breeds_two_generations(void) {
   odds_Crop crop = wheat();
-  odds_Progeny first = cross(&crop, &(odds_Pair){0, 0}, &(odds_Pair){1, 1}, 1);
+  odds_Progeny first = cross(&crop, "Height=T/T", &(odds_Pair){0, 0}, &(odds_Pair){1, 1});
   const odds_Plant *hybrid = &odds_Progeny_offspring(&first).data[0].plant;
   odds_ProgenyOrProblem second = odds_Progeny_of(&crop, hybrid, hybrid);
   CHECK(second.kind == odds_ProgenyOrProblem_ok);
@@ -74,6 +84,38 @@ static void check_problem(bool has_failed, odds_Problem *problem, const char *me
   odds_drop_Problem(problem);
 }
 
+static const char read_it_again[] = "the plant is from another gene list, so read it again from its text";
+
+static void check_refused(const odds_Crop *crop, const odds_Plant *plant, const char *message) {
+  odds_ProgenyOrProblem crossed = odds_Progeny_of(crop, plant, plant);
+  check_problem(crossed.kind == odds_ProgenyOrProblem_failed, &crossed.failed, message);
+  odds_TextOrProblem written = odds_Crop_write_plant(crop, plant);
+  check_problem(written.kind == odds_TextOrProblem_failed, &written.failed, message);
+}
+
+static void a_plant_outlives_its_crop_and_keeps_its_gene_list(void) {
+  odds_Crop crop = compile("gene A A a\ngene B B b");
+  odds_Plant hybrid = read_plant(&crop, "A=A/a B=B/b"), tester = read_plant(&crop, "A=a/a B=b/b");
+  odds_drop_Crop(&crop);
+
+  crop = compile("gene B B b\ngene A A a");
+  check_refused(&crop, &hybrid, read_it_again);
+  odds_drop_Crop(&crop);
+
+  crop = compile("gene A A a # first\ngene B B b\nlink A B 10%\ntrait t\nif A=a/a B=b/b then x\notherwise y");
+  odds_ProgenyOrProblem progeny = odds_Progeny_of(&crop, &hybrid, &tester);
+  CHECK(progeny.kind == odds_ProgenyOrProblem_ok);
+  odds_PlanOrProblem plan = odds_Progeny_plan(&progeny.ok, bytes("t=x"), &usual);
+  CHECK(plan.kind == odds_PlanOrProblem_ok && plan.ok.kind == odds_Plan_sow);
+  CHECK(plan.ok.sow.seeds == 6 && is_fraction(&plan.ok.sow.chance, "9/20"));
+
+  odds_drop_Plan(&plan.ok);
+  odds_drop_Progeny(&progeny.ok);
+  odds_drop_Crop(&crop);
+  odds_drop_Plant(&hybrid);
+  odds_drop_Plant(&tester);
+}
+
 static void refuses_bad_input_and_carries_on(void) {
   odds_CropOrProblem latin1 = odds_Crop_compile(bytes("gene Bl\xe9 B b"));
   check_problem(latin1.kind == odds_CropOrProblem_failed, &latin1.failed, "the text isn't UTF-8");
@@ -81,14 +123,17 @@ static void refuses_bad_input_and_carries_on(void) {
   check_problem(empty.kind == odds_CropOrProblem_failed, &empty.failed, "the map has no genes");
 
   odds_Crop crop = wheat();
-  odds_Plant strangers[] = {{{NULL, 0, 0}}, {{&(odds_Pair){0, 2}, 1, 0}}, {{&(odds_Pair){-1, 0}, 1, 0}}};
+  odds_Plant sample = read_plant(&crop, "Height=T/T");
+  odds_PairList misfits[] = {{NULL, 0, 0}, {&(odds_Pair){0, 2}, 1, 0}, {&(odds_Pair){-1, 0}, 1, 0}};
   for (size_t i = 0; i < 3; i++) {
-    odds_ProgenyOrProblem refused = odds_Progeny_of(&crop, &strangers[i], &strangers[i]);
-    check_problem(refused.kind == odds_ProgenyOrProblem_failed, &refused.failed,
-                  "the plant doesn't have this crop's genes and versions");
+    odds_Plant misfit = {.pairs = misfits[i], .fingerprint = sample.fingerprint};
+    check_refused(&crop, &misfit, "the plant doesn't have this crop's genes and versions");
   }
 
-  odds_Progeny progeny = cross(&crop, &(odds_Pair){0, 1}, &(odds_Pair){0, 1}, 1);
+  check_refused(&crop, &(odds_Plant){.pairs = sample.pairs}, read_it_again);  // It has no fingerprint.
+  odds_drop_Plant(&sample);
+
+  odds_Progeny progeny = cross(&crop, "Height=T/T", &(odds_Pair){0, 1}, &(odds_Pair){0, 1});
   odds_PlanOrProblem plan = odds_Progeny_plan(&progeny, bytes("stem=tall"), &(odds_Ratio){INT64_MIN, 0});
   check_problem(plan.kind == odds_PlanOrProblem_failed, &plan.failed,
                 "the confidence has to be above 0 and below 1");
@@ -107,7 +152,7 @@ static void *plan_repeatedly(void *progeny) {
 
 static void threads_share_a_progeny(void) {
   odds_Crop crop = wheat();
-  odds_Progeny progeny = cross(&crop, &(odds_Pair){0, 1}, &(odds_Pair){0, 1}, 1);
+  odds_Progeny progeny = cross(&crop, "Height=T/T", &(odds_Pair){0, 1}, &(odds_Pair){0, 1});
   pthread_t threads[4];
   for (int i = 0; i < 4; i++) CHECK(pthread_create(&threads[i], NULL, plan_repeatedly, &progeny) == 0);
   for (int i = 0; i < 4; i++) CHECK(pthread_join(threads[i], NULL) == 0);
@@ -119,7 +164,7 @@ static void threads_share_a_progeny(void) {
 static void gives_a_chance_of_over_64_bits(void) {
   odds_Crop crop = compile("gene A A a\ngene B B b\nlink A B 0.123456789012345677");
   odds_Pair hybrid[] = {{0, 1}, {0, 1}};
-  odds_Progeny progeny = cross(&crop, hybrid, hybrid, 2);
+  odds_Progeny progeny = cross(&crop, "A=A/A B=B/B", hybrid, hybrid);
   const odds_Fraction *chance = &odds_Progeny_offspring(&progeny).data[0].chance;
   CHECK(is_fraction(chance, "768328000728547482281054721740588329/4000000000000000000000000000000000000"));
   CHECK(odds_Fraction_to_float(chance) == 0.19208200018213686);
@@ -141,7 +186,8 @@ static void makes_the_largest_cross(void) {
   }
 
   odds_Crop crop = compile(description);
-  odds_Progeny progeny = cross(&crop, first, second, odds_max_genes);
+  const char *any_plant = "G0=a/a G1=a/a G2=a/a G3=a/a G4=a/a G5=a/a G6=a/a G7=a/a G8=a/a G9=a/a";
+  odds_Progeny progeny = cross(&crop, any_plant, first, second);
   CHECK(odds_Progeny_offspring(&progeny).size == 1 << 20);
 
   odds_PhenotypeList phenotypes = odds_Progeny_phenotypes(&progeny);
@@ -165,6 +211,7 @@ static void makes_the_largest_cross(void) {
 int main(void) {
   reads_a_ratio();
   breeds_two_generations();
+  a_plant_outlives_its_crop_and_keeps_its_gene_list();
   refuses_bad_input_and_carries_on();
   threads_share_a_progeny();
   gives_a_chance_of_over_64_bits();

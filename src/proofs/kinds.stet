@@ -72,9 +72,11 @@ proof fn standard_form_is_unique(one: Plant, other: Plant, genes: [Gene], count:
   if count > 0 { standard_form_is_unique(one, other, genes, count - 1) }
 }
 
-proof fn standard_kinds_differ(offspring: [Offspring], genes: [Gene]) {
+proof fn standard_kinds_differ(offspring: [Offspring], genes: [Gene], fingerprint: Fingerprint) {
   require offspring.all_distinct(kind => kind.plant)
-  require every kind in offspring { is_standard(kind.plant.pairs, genes) }
+  require every kind in offspring {
+    is_standard(kind.plant.pairs, genes) and kind.plant.fingerprint == fingerprint
+  }
 
   claim has_each_kind_once(offspring, genes)
 
