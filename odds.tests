@@ -96,6 +96,18 @@ test "a target has all the traits that it names, and any value of the others" {
   expect progeny.advice("color=green") == "11 seeds at 1/4"
 }
 
+test "listing a trait's values changes no odds, and without a list a typo is a new value" {
+  (listed, value, advice) = each(
+    ("white purple", "white", "6 seeds at 7/16"),
+    ("purple white", "white", "6 seeds at 7/16"),
+    ("", "white", "6 seeds at 7/16"),
+    ("", "whte", "11 seeds at 1/4"),
+  )
+  rules = "if C=c/c then white\nif P=p/p then {value}\notherwise purple"
+  description = "gene C C c\ngene P P p\ntrait flower {listed}\n{rules}"
+  expect cross(description, "C=C/c P=P/p", "C=C/c P=P/p").advice("flower=white") == advice
+}
+
 test "a trait that one parent always overrides is impossible, and its opposite is certain" {
   progeny = cross(two_genes + two_traits, "A=A/A B=B/b", hybrid)
   expect progeny.advice("seed=wrinkled") == "impossible"
