@@ -13,6 +13,9 @@ const sound_description = """
   trait t
     if A=a/a B=B/_ then x
     otherwise y
+  trait u v w
+    if B=b/b then v
+    otherwise w
   """
 
 test "damaged input is used or refused, and never panics" (edits: List<(u8, u8)>, input: Input) {

@@ -11,6 +11,7 @@ const places_for_two_names = [
   "gene A a b\ntrait X\notherwise v\ntrait Y\notherwise v",
   "gene A a b\ntrait t\nif A=a/a then X\nif A=b/b then Y\notherwise v",
   "gene A a b\ntrait t\nif A=a/a then X\notherwise Y",
+  "gene A a b\ntrait t X Y\nif A=a/a then X\notherwise Y",
 ]
 
 fn with_names(description: Str, one: Str, other: Str) -> Text {
