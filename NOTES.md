@@ -9,9 +9,7 @@
   recombination fraction, for which a half means unlinked, so a larger one is refused.
 - **Does one crossover make another less likely?** SPEC.md gives only chances for neighbors, so each
   gap is independent of the others, and the same in both parents. Plants have two copies of a gene.
-- **Should a trait declare its values?** It doesn't, so `whte` or `White` in one rule is a new value,
-  and takes some of the odds of `white`. Likewise `link A B 1%` at the end of a `gene` line is just
-  four more versions. Catching these would change the format.
+- **Should `link A B 1%` at the end of a `gene` line be refused?** It's just four more versions.
 - **Should a rule be refused if several earlier ones mask it between them?** It's accepted. After
   `if A=A/_` and `if A=a/a`, a third rule can never apply, and its value is "impossible" in every cross.
 - **Should a bad fraction of the caller's own be refused?** One with a zero denominator or a zero top
@@ -29,12 +27,16 @@
    masked gene doesn't show.
 7. A mistake in my input is refused with a reason. It never gives odds, or crashes the planning program.
 8. A plant is never taken for one with other genes or versions than it was read or bred with.
+9. A trait that lists its values never shows any other, and listing them changes no odds.
 
 ## Other rules
 - A confidence has to be above 0 and below 1, even if the target is certain or impossible.
 - A target that's empty, names a trait twice, or names an unknown trait or value is refused. It isn't
   called impossible.
 - A trait's rule is refused if a single earlier rule always masks it.
+- A rule or an `otherwise` whose value isn't listed is refused at its own line. A value that's listed
+  twice, or that none of the trait's lines gives, is refused at the `trait` line. Such an unused value is
+  reported only if no line of the crop has another mistake. Listed values follow the rules for names.
 - A rule can ask about a gene only once, and has to name at least one of its versions.
 - Offspring are one kind if they have the same chromosomes, whichever parent gave which. So a hybrid of
   two linked genes has two kinds, and one of unlinked genes has one.

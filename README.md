@@ -26,7 +26,7 @@ To ship the library, write `release` in place of `build`.
     gene Pollen L l
     link Pigment Pollen 12%   # the chance that two neighbors are inherited separately
 
-    trait flower
+    trait flower white purple red
       if Color=c/c then white
       if Pigment=P/_ then purple
       otherwise red
@@ -36,6 +36,9 @@ To ship the library, write `release` in place of `build`.
 - A link is from 0 to 50%, written as `12%`, `0.12` or `3/25`. Neighbors with none are unlinked (50%).
 - A trait's first rule that applies decides, which is how one gene masks another: above, `c/c` is white
   whatever Pigment is. Every trait ends with `otherwise`.
+- A trait may list its values after its name, in any order. Its lines then have to give each of those,
+  and no other. **In a trait with no list, a typo isn't caught:** `whte` is a new value, and takes some
+  of the odds of `white`.
 - A rule may ask about several genes, as in `if Color=C/_ Pigment=p/p then red`. `_` is any version,
   and `C/c` means the same as `c/C` here.
 
@@ -91,6 +94,7 @@ the code by a separate, plain statement of what [links](src/inheritance.stet) an
   chance that the links give it.
 - A trait's value is that of its first rule that applies, or else its `otherwise`. Every combination
   that a seed can show is listed once, with the chance that a seed shows it.
+- A trait that lists its values never shows any other. Reading the list is only tested.
 - A plan says `impossible` exactly when no seed of those parents can show all the values that the target
   names. Otherwise it has the chance that a seed does.
 - The seed count is the smallest n for which 1 - (1 - chance)^n reaches the confidence, with no rounding
@@ -108,6 +112,7 @@ the code by a separate, plain statement of what [links](src/inheritance.stet) an
   refused, and how a plant is written. Whole crosses, from text to plan, are compared with textbook
   ratios, and with a plain model on maps of up to ten genes and four traits. Names that look the same,
   odd line breaks and comments have tests of their own.
+- That listing a trait's values changes no odds.
 - That a fingerprint changes with any edit to the gene list, and with nothing else. That also relies on
   SHA-256, for which no two texts with the same hash are known.
 - The order of the offspring and of the phenotypes.

@@ -2,9 +2,10 @@
 
 import ./gene_map { Fingerprint, Gene, add_gene, add_link, fingerprint_of, starts_unlinked }
 import ./input { Problem, as_text, check_is_one_line, check_name, refuse }
+import ./masking { shown_value }
 import ./plant { Plant, is_plant_of, read_plant, write_plant }
 import ./spellings { Spellings }
-import ./traits { Rule, Trait, add_rule, ask_only_about }
+import ./traits { Rule, Trait, add_rule, ask_only_about, check_value, give_only, read_list }
 
 // A compiled gene map, with its trait rules.
 pub type Crop {
@@ -15,6 +16,7 @@ pub type Crop {
   claim @fingerprint == fingerprint_of(@genes)
   claim starts_unlinked(@genes)
   claim every about in @traits { ask_only_about(about.rules, @genes.size) }
+  claim every about in @traits { about.keeps_to_its_list() }
 
 // Compiles a description, in the format that README.md gives.
 export fn Crop.compile(description: [u8]) -> Crop fails Problem {
@@ -31,8 +33,15 @@ export fn Crop.compile(description: [u8]) -> Crop fails Problem {
     fail Problem { message: "{open.name} has no 'otherwise' line", line: open.line }
   }
 
+  if draft.first_unused is some(problem) { fail problem }
   if draft.genes.is_empty() { refuse("the map has no genes") }
   Crop { genes: draft.genes, fingerprint: fingerprint_of(draft.genes), traits: draft.traits }
+}
+
+pub proof fn a_trait_shows_only_what_it_lists(crop: Crop, about: Trait, plant: Plant) {
+  require crop.traits.has(about), about.listed.size > 0
+
+  claim any value in about.listed { value.bytes == shown_value(about, plant) }
 }
 
 // The part of a description that has been read so far.
@@ -41,15 +50,21 @@ type Draft {
   traits: List<Trait> = [],
   open_trait: OpenTrait? = none,
   spellings: Spellings = Spellings.new(),
+  // A listed value that's never given is reported last, so that any unlisted one comes before it.
+  first_unused: Problem? = none,
 }
 
 // A trait whose `otherwise` line is still to come.
-type OpenTrait { name: Text, line: Int, rules: List<Rule> = [] }
+type OpenTrait { name: Text, line: Int, listed: Set<Text>, rules: List<Rule> = [] }
 
 spec fn Draft.is_consistent(self) -> Bool {
   starts_unlinked(@genes)
-    and (if @open_trait is some(open) { ask_only_about(open.rules, @genes.size) })
-    and every about in @traits { ask_only_about(about.rules, @genes.size) }
+    and (if @open_trait is some(open) {
+      ask_only_about(open.rules, @genes.size) and give_only(open.rules, open.listed)
+    })
+    and every about in @traits {
+      ask_only_about(about.rules, @genes.size) and about.keeps_to_its_list()
+    }
 }
 
 fn Draft.read_line(edit self, text: Str, line: Int) {
@@ -72,7 +87,7 @@ fn Draft.read_line(edit self, text: Str, line: Int) {
     "trait" => @begin_trait(words[1..], line)
     "if" => {
       edit open = @open_trait else refuse("'if' has to be inside a trait")
-      add_rule(edit open.rules, @genes, words[1..])
+      add_rule(edit open.rules, open.name, open.listed, @genes, words[1..])
     }
     "otherwise" => @end_trait(words[1..])
     else => refuse("a line can't begin with '{keyword}'")
@@ -95,17 +110,24 @@ fn words_before_comment(text: Str) -> List<Str> {
 }
 
 fn Draft.begin_trait(edit self, words: [Str], line: Int) {
-  [name] = words else refuse("expected 'trait NAME'")
+  name = words.first() else refuse("expected 'trait NAME'")
   check_name(name)
   if @traits.any(known => known.name == name) { refuse("there's already a trait named '{name}'") }
-  @open_trait = OpenTrait { name, line }
+  @open_trait = OpenTrait { name, line, listed: read_list(name, words[1..]) }
 }
 
 fn Draft.end_trait(edit self, words: [Str]) {
   open = @open_trait.take() else refuse("'otherwise' has to be inside a trait")
   [value] = words else refuse("expected 'otherwise VALUE'")
-  check_name(value)
-  @traits.push(Trait { name: open.name, rules: open.rules, otherwise: value })
+  check_value(open.name, open.listed, value)
+
+  about = Trait { name: open.name, listed: open.listed, rules: open.rules, otherwise: value }
+  if @first_unused is none and about.unused_value() is some(unused) {
+    message = "{about.name} lists '{unused}', but none of its lines gives it"
+    @first_unused = Problem { message, line: open.line }
+  }
+
+  @traits.push(about)
 }
 
 // Reads a plant such as "Color=C/c Pollen=l/L". Of linked genes, the versions before the slashes

@@ -1,4 +1,4 @@
-// Keeps a crop from having two names that look the same. A trait's values aren't declared, so a
+// Keeps a crop from having two names that look the same. A trait needn't list its values, so a
 // second spelling of one would silently take some of its odds.
 
 import unicode

@@ -45,7 +45,29 @@ fn Rule.always_masks(self, later: Rule, genes: [Gene]) -> Bool {
   })
 }
 
-pub data Trait { name: Text, rules: List<Rule>, otherwise: Text }
+pub data Trait {
+  name: Text,
+  // The values after the trait's name. If there are none, its lines may give any.
+  listed: Set<Text>,
+  rules: List<Rule>,
+  otherwise: Text,
+}
+
+spec fn allows(listed: Set<Text>, value: Text) -> Bool { listed.size == 0 or listed.has(value) }
+
+pub spec fn give_only(rules: [Rule], listed: Set<Text>) -> Bool {
+  every rule in rules { allows(listed, rule.value) }
+}
+
+pub spec fn Trait.keeps_to_its_list(self) -> Bool {
+  give_only(@rules, @listed) and allows(@listed, @otherwise)
+}
+
+// Returns the first listed value that none of the trait's lines gives.
+pub fn Trait.unused_value(self) -> Text? {
+  given = Set.of(@rules.map(rule => rule.value) + [@otherwise])
+  @listed.difference(given).keys().first()
+}
 
 pub fn Trait.has_value(self, value: Str) -> Bool {
   @otherwise == value or @rules.any(rule => rule.value == value)
@@ -62,19 +84,44 @@ pub fn Trait.value_in(self, plant: Plant) -> Str {
   }
 }
 
+// Reads the values from a line such as `trait flower white purple red`.
+pub fn read_list(trait_name: Str, words: [Str]) -> Set<Text> {
+  var listed = Set<Text>()
+  for value in words {
+    check_name(value)
+    if not listed.add(value) { refuse("{trait_name} lists '{value}' twice") }
+  }
+
+  listed
+}
+
+// Checks the value that a rule or an `otherwise` gives.
+pub fn check_value(trait_name: Str, listed: Set<Text>, value: Str) {
+  check_name(value)
+  if not listed.is_empty() and not listed.has(value) {
+    refuse("{trait_name} doesn't list a value named '{value}'")
+  }
+}
+
 // Adds a rule, from the rest of a line such as `if Color=C/_ Pigment=p/p then red`.
-pub fn add_rule(edit rules: List<Rule>, genes: [Gene], words: [Str]) {
-  proved require ask_only_about(rules, genes.size)
+pub fn add_rule(
+  edit rules: List<Rule>,
+  trait_name: Str,
+  listed: Set<Text>,
+  genes: [Gene],
+  words: [Str],
+) {
+  proved require ask_only_about(rules, genes.size), give_only(rules, listed)
 
   claim never panics
-  claim ask_only_about(rules, genes.size)
+  claim ask_only_about(rules, genes.size) and give_only(rules, listed)
 
   if words.size < 3 or words[words.size - 2] != "then" {
     refuse("expected 'if GENE=VERSION/VERSION... then VALUE'")
   }
 
   value = words[words.size - 1]
-  check_name(value)
+  check_value(trait_name, listed, value)
 
   var conditions = List<Condition>()
   for word in words[..words.size - 2] {

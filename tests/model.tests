@@ -19,14 +19,7 @@ data Mask { gene: Int, version: Int, other: Int? }
 data Rule { masks: List<Mask>, value: Int }
 
 // A trait is its rules, and has the value 0 if none applies.
-data Model {
-  loci: List<Locus>,
-  traits: List<List<Rule>>,
-  mother: Genotype,
-  father: Genotype,
-  // The traits that list their values, which changes none of the model's answers.
-  listing: List<Int>,
-}
+data Model { loci: List<Locus>, traits: List<List<Rule>>, mother: Genotype, father: Genotype }
 
 data Meeting { child: Genotype, weight: Nat }
 
@@ -129,7 +122,6 @@ fn Model.draw(edit rng: Rng, genes: GeneCount) -> Model {
     traits: List.filled_by(1 + rng.below(4), _ => draw_trait(edit rng, loci)),
     mother: draw_parent(edit rng, loci),
     father: draw_parent(edit rng, loci),
-    listing: draw_places(edit rng, 2, 4),
     loci,
   }
 }
@@ -209,8 +201,9 @@ fn Model.description(self) -> Text {
   }
 
   for about, rules in @traits {
+    // Half of the traits list their values, which changes none of the model's answers.
     values = Set.of(rules.map(rule => "v{rule.value}") + ["v0"]).keys().sorted()
-    text += "trait t{about} {if @listing.has(about) { values.join(" ") } else { "" }}\n"
+    text += "trait t{about} {if (about + @loci.size) % 2 == 0 { values.join(" ") } else { "" }}\n"
     for rule in rules {
       text += "if {rule.masks.map(mask => mask.text()).join(" ")} then v{rule.value}\n"
     }

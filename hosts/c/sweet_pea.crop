@@ -7,11 +7,11 @@ gene Pollen L l
 link Pigment Pollen 12%
 
 # The first rule that applies decides, so c/c masks Pigment.
-trait flower
+trait flower white purple red
   if Color=c/c then white
   if Pigment=P/_ then purple
   otherwise red
 
-trait pollen
+trait pollen long round
   if Pollen=L/_ then long
   otherwise round
