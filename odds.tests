@@ -108,6 +108,13 @@ test "listing a trait's values changes no odds, and without a list a typo is a n
   expect cross(description, "C=C/c P=P/p", "C=C/c P=P/p").advice("flower=white") == advice
 }
 
+test "a link on its own line is followed" {
+  genes = "gene Color C c\ngene Pollen L l\nlink Color Pollen 1%"
+  description = "{genes}\ntrait t\nif Color=c/c Pollen=l/l then x\notherwise y"
+  parent = "Color=C/c Pollen=L/l"
+  expect cross(description, parent, parent).advice("t=x") == "11 seeds at 9801/40000"
+}
+
 test "a trait that one parent always overrides is impossible, and its opposite is certain" {
   progeny = cross(two_genes + two_traits, "A=A/A B=B/b", hybrid)
   expect progeny.advice("seed=wrinkled") == "impossible"

@@ -81,3 +81,15 @@ test "a link after a stray line break is refused, and isn't lost in the line bef
   lines = each("# close\rlink A B 1%", "# close\u{2028}link A B 1%", "gene D D d\rlink A B 1%")
   expect problem_with(lines).starts_with("4: a line has to end with LF or CR LF, and not with U+")
 }
+
+test "a link at the end of a gene's line is refused, and isn't read as more versions" {
+  rest = "trait t\nif Color=c/c Pollen=l/l then x\notherwise y"
+  expect Crop.compile(
+    "gene Color C c\ngene Pollen L l link Color Pollen 1%\n{rest}"
+  ) fails Problem {
+    message: "'link' can't be a version's name, so it has to begin a new line",
+    line: 2,
+  }
+}
+
+expect Crop.compile("gene Stem Link linked").genes[0].versions == ["Link", "linked"]
