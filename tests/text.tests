@@ -132,3 +132,22 @@ test "a comment can follow any line, and hold anything" {
   crop = Crop.compile(sample_lines.map(line => line + comment).join("\n"))
   expect crop == Crop.compile(sample_lines.join("\n"))
 }
+
+test "a line that's run on to the end of any other is refused, and isn't lost in it" {
+  var lines = sample_lines.map(line => "{line.cut('#').0}").filter(line => not line.is_blank())
+  run_on = each("gene D D d", "link A B 3%", "trait v", "trait v x y z", "if C=c/c then x")
+  at = each(0..lines.size)
+  lines[at] += " {run_on}"
+  expect Crop.compile(lines.join("\n")) fails Problem { .. }
+}
+
+test "only a version is kept from being named gene, link or trait" {
+  description = places_for_two_names[each(0..places_for_two_names.size)]
+  name = each("gene", "link", "trait", "Link", "linked", "genes", "if", "then", "otherwise")
+  text = each(with_names(description, name, "red"), with_names(description, "red", name))
+  if description == "gene A X Y" and name is "gene" | "link" | "trait" {
+    expect Crop.compile(text) fails Problem { line: 1, message: _ }
+  } else {
+    expect Crop.compile(text) succeeds
+  }
+}
