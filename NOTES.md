@@ -9,7 +9,6 @@
   recombination fraction, for which a half means unlinked, so a larger one is refused.
 - **Does one crossover make another less likely?** SPEC.md gives only chances for neighbors, so each
   gap is independent of the others, and the same in both parents. Plants have two copies of a gene.
-- **Should `link A B 1%` at the end of a `gene` line be refused?** It's just four more versions.
 - **Should a rule be refused if several earlier ones mask it between them?** It's accepted. After
   `if A=A/_` and `if A=a/a`, a third rule can never apply, and its value is "impossible" in every cross.
 - **Should a bad fraction of the caller's own be refused?** One with a zero denominator or a zero top

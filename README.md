@@ -32,6 +32,7 @@ To ship the library, write `release` in place of `build`.
       otherwise red
 
 - List up to 10 genes, in map order, each before any line that names it.
+- A version can't be named `gene`, `link` or `trait`, so a line that runs on after a gene's is refused.
 - A comment begins with `#`, at the start of a line or after a space.
 - A link is from 0 to 50%, written as `12%`, `0.12` or `3/25`. Neighbors with none are unlinked (50%).
 - A trait's first rule that applies decides, which is how one gene masks another: above, `c/c` is white

@@ -51,6 +51,11 @@ pub fn add_gene(edit genes: List<Gene>, words: [Str]) {
 
   var versions = List<Text>()
   for version in words[1..] {
+    // These are the lines that can follow a gene's, and one that ran on would be lost here.
+    if version is "gene" | "link" | "trait" {
+      refuse("'{version}' can't be a version's name, so it has to begin a new line")
+    }
+
     if versions.has(version) { refuse("{name} already has a version named '{version}'") }
     versions.push(version)
   }
