@@ -1,19 +1,7 @@
 # Notes
 
 ## Open questions
-- **How many plants does a trial need?** SPEC.md doesn't say. The seed count is for at least one
-  plant with the wanted traits, and supposes that every seed grows.
-- **How many genes are "a handful"?** Ten at most. Each gene can multiply the kinds of offspring by
-  four, and ten already give about a million.
-- **Can neighbors be inherited separately more than half the time?** The chance is read as the usual
-  recombination fraction, for which a half means unlinked, so a larger one is refused.
-- **Does one crossover make another less likely?** SPEC.md gives only chances for neighbors, so each
-  gap is independent of the others, and the same in both parents. Plants have two copies of a gene.
-- **Should a rule be refused if several earlier ones mask it between them?** It's accepted. After
-  `if A=A/_` and `if A=a/a`, a third rule can never apply, and its value is "impossible" in every cross.
-- **Should a bad fraction of the caller's own be refused?** One with a zero denominator or a zero top
-  limb stops the process outside `odds_TRY`, which is an exception to rule 7. The library never makes
-  one. Refusing it would change what the two calls on fractions take and return.
+None.
 
 ## Rules that must always hold
 1. The offspring's proportions are exact fractions, and they add up to one.
@@ -25,14 +13,20 @@
 6. The proportions follow my map and my rules: linked genes travel together as often as I said, and a
    masked gene doesn't show.
 7. A mistake in my input is refused with a reason. It never gives odds, or crashes the planning program.
+   My input is all text, plants and confidences. A fraction is the library's answer, so one that C fills
+   in has to keep to its stated conditions.
 8. A plant is never taken for one with other genes or versions than it was read or bred with.
 9. A trait that lists its values never shows any other, and listing them changes no odds.
 
 ## Other rules
+- There are ten genes at most, and a link is 50% at most.
+- Plants have two copies of a gene. Gaps are independent, and the same in both parents.
+- A plan is for at least one plant with the wanted traits, and supposes that every seed grows.
 - A confidence has to be above 0 and below 1, even if the target is certain or impossible.
 - A target that's empty, names a trait twice, or names an unknown trait or value is refused. It isn't
   called impossible.
-- A trait's rule is refused if a single earlier rule always masks it.
+- A trait's rule is refused if a single earlier rule always masks it. One that several earlier rules
+  mask between them is accepted, since "impossible" is true to the rules as written.
 - A rule or an `otherwise` whose value isn't listed is refused at its own line. A value that's listed
   twice, or that none of the trait's lines gives, is refused at the `trait` line. Such an unused value is
   reported only if no line of the crop has another mistake. Listed values follow the rules for names.

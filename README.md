@@ -37,6 +37,9 @@ To ship the library, write `release` in place of `build`.
 - A link is from 0 to 50%, written as `12%`, `0.12` or `3/25`. Neighbors with none are unlinked (50%).
 - A trait's first rule that applies decides, which is how one gene masks another: above, `c/c` is white
   whatever Pigment is. Every trait ends with `otherwise`.
+- A rule is refused if one earlier rule always masks it, but not if several do between them. After
+  `if Color=C/_` and `if Color=c/c`, a third rule never applies, so a value that only it gives is
+  impossible in every cross, even if it's listed.
 - A trait may list its values after its name, in any order. Its lines then have to give each of those,
   and no other. **In a trait with no list, a typo isn't caught:** `whte` is a new value, and takes some
   of the odds of `white`.

@@ -115,6 +115,14 @@ test "a link on its own line is followed" {
   expect cross(description, parent, parent).advice("t=x") == "11 seeds at 9801/40000"
 }
 
+test "a rule that earlier ones mask between them is accepted, and its value is impossible" {
+  about = each("trait look", "trait look red white dwarf green")
+  rules = "if Color=C/_ then red\nif Color=c/c then white\nif Height=t/t then dwarf"
+  description = "gene Color C c\ngene Height T t\n{about}\n{rules}\notherwise green"
+  parent = "Color=C/c Height=T/t"
+  expect cross(description, parent, parent).advice("look=dwarf") == "impossible"
+}
+
 test "a trait that one parent always overrides is impossible, and its opposite is certain" {
   progeny = cross(two_genes + two_traits, "A=A/A B=B/b", hybrid)
   expect progeny.advice("seed=wrinkled") == "impossible"
