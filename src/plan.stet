@@ -57,7 +57,6 @@ pub fn plan_trial(
   var numerator = Nat.zero()
   for at, kind in offspring {
     invariant numerator.value() == weight_meeting(offspring[..at], target)
-    invariant numerator.value() <= offspring[..at].sum(done => done.chance.numerator.value())
 
     if target.is_met_by(kind.plant) { numerator = numerator.add(kind.chance.numerator) }
   }

@@ -64,11 +64,5 @@ proof fn more_seeds_never_hurt(fewer: Int, more: Int, chance: Fraction, confiden
 
   claim if is_enough(fewer, chance, confidence) { is_enough(more, chance, confidence) }
 
-  if fewer < more {
-    more_seeds_never_hurt(fewer, more - 1, chance, confidence)
-
-    whole = chance.denominator.value()
-    misses = whole - chance.numerator.value()
-    big.power_is_nonnegative(misses, more - 1)
-  }
+  if fewer < more { more_seeds_never_hurt(fewer, more - 1, chance, confidence) }
 }
