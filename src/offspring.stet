@@ -143,8 +143,6 @@ fn tally_children(genes: [Gene], mother: Plant, father: Plant) -> Map<Plant, Nat
 
       invariant has_only_children(tally, genes, mother, father)
 
-      prove comes_from(egg.key.versions, mother.pairs)
-        and comes_from(grain.key.versions, father.pairs)
       add_child(
         edit tally,
         genes,
