@@ -1,7 +1,10 @@
 # Notes
 
 ## Open questions
-None.
+- **Should a plant that was bred without a link be refused once the link is added?** It's accepted, as
+  its gene list is the same. But a cross doesn't keep which versions of unlinked genes came from the same
+  parent. With no link, `A=A/A B=b/b` and `A=a/a B=B/B` give `A=A/a B=B/b`, and with one they give
+  `A=A/a B=b/B`. So the new crop may breed the kept plant with its sides the wrong way round.
 
 ## Rules that must always hold
 1. The offspring's proportions are exact fractions, and they add up to one.
