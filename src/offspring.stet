@@ -86,8 +86,8 @@ pub fn list_offspring(genes: [Gene], mother: Plant, father: Plant) -> (List<Offs
   one_parent = gamete_denominator(genes)
   denominator = one_parent.mul(one_parent)
   tally = tally_children(genes, mother, father)
-  var offspring = tally.entry_list().map(entry => {
-    Offspring { plant: entry.key, chance: Fraction { numerator: entry.value, denominator } }
+  var offspring = tally.map((plant, numerator) => {
+    Offspring { plant, chance: Fraction { numerator, denominator } }
   })
 
   prove offspring.sum(kind => kind.chance.numerator.value()) == denominator.value()
