@@ -1,10 +1,7 @@
 # Notes
 
 ## Open questions
-- **Should a plant that was bred without a link be refused once the link is added?** It's accepted, as
-  its gene list is the same. But a cross doesn't keep which versions of unlinked genes came from the same
-  parent. With no link, `A=A/A B=b/b` and `A=a/a B=B/B` give `A=A/a B=B/b`, and with one they give
-  `A=A/a B=b/B`. So the new crop may breed the kept plant with its sides the wrong way round.
+There are none.
 
 ## Rules that must always hold
 1. The offspring's proportions are exact fractions, and they add up to one.
@@ -12,19 +9,26 @@
 3. No offspring carries a gene version that neither parent has.
 4. A target that no offspring can meet is reported as impossible, with no seed count. A target that's
    only rare never is.
-5. The seed count is enough for the confidence that I chose, and one seed fewer wouldn't be.
+5. The seed count is enough for my plants, rate and confidence, and one seed fewer wouldn't be.
 6. The proportions follow my map and my rules: linked genes travel together as often as I said, and a
    masked gene doesn't show.
 7. A mistake in my input is refused with a reason. It never gives odds, or crashes the planning program.
-   My input is all text, plants and confidences. A fraction is the library's answer, so one that C fills
-   in has to keep to its stated conditions.
+   My input is all text, plants, counts, rates and confidences. A fraction is the library's answer, so one
+   that C fills in has to keep to its stated conditions.
 8. A plant is never taken for one with other genes or versions than it was read or bred with.
 9. A trait that lists its values never shows any other, and listing them changes no odds.
+10. A plot's confidence is never overstated, and agrees with the plan: for a confidence in whole
+    millionths, the planned seeds buy at least that, and one fewer buys less.
+11. Neither the plants nor the rate changes a target's chance, or whether it's impossible.
 
 ## Other rules
 - There are ten genes at most, and a link is 50% at most.
 - Plants have two copies of a gene. Gaps are independent, and the same in both parents.
-- A plan is for at least one plant with the wanted traits, and supposes that every seed grows.
+- An offspring that was bred before a link was added stays accepted, though its sides may be the wrong
+  way round, since its text couldn't give them either. README.md has to warn of that.
+- Plants, a rate or seeds sown that are out of range are refused, even if the target is impossible.
+- The small caller's counts are plain digits, with no sign. A word that begins with `--` is never an
+  option's value, so `--plants --sown` gives the usage.
 - A confidence has to be above 0 and below 1, even if the target is certain or impossible.
 - A target that's empty, names a trait twice, or names an unknown trait or value is refused. It isn't
   called impossible.
