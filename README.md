@@ -47,8 +47,11 @@ To ship the library, write `release` in place of `build`.
   and `C/c` means the same as `c/C` here.
 
 A **plant** gives every gene, as in `Color=C/c Pigment=P/p Pollen=L/l`. For linked genes the sides do
-matter: this plant has P and L on one chromosome, and one with `Pollen=l/L` breeds differently. A
-**target** gives a value for one or more traits, as in `flower=red pollen=long`.
+matter: this plant has P and L on one chromosome, and one with `Pollen=l/L` breeds differently.
+
+A **target** names traits, genes or both, each once, as in `flower=red Color=C/C Pollen=L/_`, and a plant
+has to meet every word. A word with `/` asks about a gene as a rule does, so sides don't matter, even for
+linked genes, and a masked gene still counts. Any other word is about a trait, so the two may share a name.
 
 ## Calling it
 

@@ -78,8 +78,8 @@ export fn Progeny.phenotypes(self) -> List<Phenotype> {
   list_phenotypes(@crop.traits, @kinds, @denominator)
 }
 
-// Plans a trial that finds at least one plant with all the wanted traits, such as
-// "flower=purple pollen=long". The confidence has to be above 0 and below 1.
+// Plans a trial that finds at least one plant with all the wanted traits and genes, such as
+// "flower=purple Pollen=L/_". The confidence has to be above 0 and below 1.
 export fn Progeny.plan(self, wanted: [u8], confidence: Ratio) -> Plan fails Problem {
   claim if @read_target(wanted) fails _ { fails }
   claim if @read_target(wanted) returns target {
@@ -100,7 +100,9 @@ export fn Progeny.plan(self, wanted: [u8], confidence: Ratio) -> Plan fails Prob
   plan_trial(@kinds, @denominator, target, confidence)
 }
 
-fn Progeny.read_target(self, wanted: [u8]) -> Target { Target.parse(@crop.traits, as_text(wanted)) }
+fn Progeny.read_target(self, wanted: [u8]) -> Target {
+  Target.parse(@crop.genes, @crop.traits, as_text(wanted))
+}
 
 // A target is impossible exactly when no seed of these parents can meet it. Otherwise the plan has
 // the chance that a seed does.
@@ -120,7 +122,7 @@ pub proof fn a_plan_follows_the_parents(
 
   spec seeds = all_seeds(crop.genes, first, second)
 
-  claim target.is_written_as(wanted, crop.traits)
+  claim target.is_written_as(wanted, crop.genes, crop.traits)
   claim (plan is :impossible) == not can_occur(seeds, plant => target.wants(plant))
   claim if plan is :sow(Trial { chance, .. }) | :too_rare(chance) {
     is_share_of(chance, seeds, plant => target.wants(plant))

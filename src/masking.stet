@@ -3,7 +3,7 @@
 import ./plant { Plant }
 import ./traits { Condition, Rule, Trait }
 
-spec fn meets(plant: Plant, condition: Condition) -> Bool {
+pub spec fn meets(plant: Plant, condition: Condition) -> Bool {
   pair = plant.pairs.get(condition.gene) else return false
   (pair.left == condition.version and pair.right == (condition.other else pair.right))
     or (pair.right == condition.version and pair.left == (condition.other else pair.left))

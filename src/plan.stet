@@ -7,14 +7,14 @@ import ./seeds { is_enough, is_fewest, seeds_needed }
 import ./target { Target }
 
 pub data Trial {
-  // The chance that one seed has all the wanted traits.
+  // The chance that one seed meets the target.
   chance: Fraction,
   // The fewest seeds that include such a plant with the chosen confidence.
   seeds: Int,
 }
 
 pub type Plan =
-  // No offspring of this cross has the wanted traits.
+  // No offspring of this cross meets the target.
   | impossible
   | sow(Trial)
   // A seed has this chance, which is above zero, but the trial needs more than 2^63 - 1 of them.

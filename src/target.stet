@@ -1,48 +1,86 @@
-// The traits that a breeder wants in one plant, as in `flower=purple pollen=long`.
+// The traits and genes that a breeder wants in one plant, as in `flower=purple Pollen=L/L`.
 
+import ./gene_map { Gene }
 import ./input { refuse }
-import ./masking { shown_value }
+import ./masking { meets, shown_value }
 import ./plant { Plant }
-import ./traits { Trait }
+import ./traits { Condition, Trait, read_condition }
 
 pub type Target { wishes: List<Wish> }
 
-type Wish { about: Trait, value: Text }
+type Wish = shows(TraitValue) | carries(Condition)
 
-// Says that each word of the text gives one wish, about one of these traits.
-pub spec fn Target.is_written_as(self, text: Str, traits: [Trait]) -> Bool {
+type TraitValue { about: Trait, value: Text }
+
+// Says that each word of the text gives one wish, about one of these genes or traits.
+pub spec fn Target.is_written_as(self, text: Str, genes: [Gene], traits: [Trait]) -> Bool {
   words = text.word_list()
-  @wishes.size == words.size and every at, wish in @wishes {
-    traits.has(wish.about) and words[at] == wish.about.name.bytes + ['='] + wish.value.bytes
+  @wishes.size == words.size
+    and every at, wish in @wishes { wish.is_written_as(words[at], genes, traits) }
+}
+
+spec fn Wish.is_written_as(self, word: [u8], genes: [Gene], traits: [Trait]) -> Bool {
+  match self {
+    :shows(TraitValue { about, value }) =>
+      traits.has(about) and word == about.name.bytes + ['='] + value.bytes
+    :carries(condition) => condition.is_written_as(word, genes)
   }
 }
 
 // A name that the crop doesn't have is refused, so that a misspelling isn't taken to be impossible.
-pub fn Target.parse(traits: [Trait], text: Str) -> Target {
-  claim if succeeds { result.is_written_as(text, traits) }
+pub fn Target.parse(genes: [Gene], traits: [Trait], text: Str) -> Target {
+  claim if succeeds { result.is_written_as(text, genes, traits) }
 
   var wishes = List<Wish>()
   for word in text.words() {
-    (name, after) = word.cut('=')
-    value = after else refuse("expected TRAIT=VALUE, and not '{word}'")
-    about =
-      traits.first_where(known => known.name == name) else refuse("there's no trait named '{name}'")
-    if not about.has_value(value) { refuse("{name} has no value named '{value}'") }
-    if wishes.any(wish => wish.about.name == name) { refuse("{name} is given twice") }
-    wishes.push(Wish { about, value })
+    wish = read_wish(genes, traits, word)
+    if wishes.any(earlier => earlier.has_subject_of(wish)) {
+      refuse("{word.cut('=').0} is given twice")
+    }
+
+    wishes.push(wish)
   }
 
   if wishes.is_empty() { refuse("no traits are wanted") }
   Target { wishes }
 }
 
+fn read_wish(genes: [Gene], traits: [Trait], word: Str) -> Wish {
+  claim if succeeds { result.is_written_as(word, genes, traits) }
+
+  if word.has('/') { return :carries(read_condition(genes, word)) }
+
+  (name, after) = word.cut('=')
+  value = after else refuse("expected TRAIT=VALUE, and not '{word}'")
+  about =
+    traits.first_where(known => known.name == name) else refuse("there's no trait named '{name}'")
+  if not about.has_value(value) { refuse("{name} has no value named '{value}'") }
+  :shows(TraitValue { about, value })
+}
+
+// A gene and a trait are different subjects, even if they share a name.
+fn Wish.has_subject_of(self, other: Wish) -> Bool {
+  match self {
+    :shows(ours) => other is :shows(theirs) and ours.about.name == theirs.about.name
+    :carries(ours) => other is :carries(theirs) and ours.gene == theirs.gene
+  }
+}
+
 // This isn't `is_met_by`, so that a slip in that code can't change the claims too.
 pub spec fn Target.wants(self, plant: Plant) -> Bool {
-  every wish in @wishes { shown_value(wish.about, plant) == wish.value.bytes }
+  every wish in @wishes {
+    match wish {
+      :shows(wanted) => shown_value(wanted.about, plant) == wanted.value.bytes
+      :carries(condition) => meets(plant, condition)
+    }
+  }
 }
 
 pub fn Target.is_met_by(self, plant: Plant) -> Bool {
   claim result == @wants(plant)
 
-  @wishes.all(wish => wish.about.value_in(plant) == wish.value)
+  @wishes.all(wish => match wish {
+    :shows(wanted) => wanted.about.value_in(plant) == wanted.value
+    :carries(condition) => condition.is_met_by(plant)
+  })
 }

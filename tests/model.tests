@@ -6,6 +6,7 @@ import random { Rng }
 import /src/chance { Fraction, Ratio }
 import /src/crop { Crop }
 import /src/input { Problem }
+import /src/plan { Trial }
 import /odds { Progeny }
 
 type GeneCount = Int where 1 <= it <= 10
@@ -288,6 +289,34 @@ test "the plan for one or more traits is the model's" (seed: u64, genes: GeneCou
       :too_rare(chance) => {
         expect not met.is_empty() and is_share(chance, met, total(all))
         expect in_most_seeds.compare(total(all).mul(nat(2303))) < 0
+      }
+    }
+  }
+}
+
+test "the chance of some genes, with or without a trait, is the model's" (
+  seed: u64,
+  genes: GeneCount,
+) {
+  var rng = random.new(seed)
+  model = Model.draw(edit rng, genes)
+  all = model.meetings()
+  progeny = model.cross()
+  for _ in 0..4 {
+    masks = draw_rule(edit rng, model.loci).masks
+    var words = masks.map(mask => mask.text())
+    var met = all.filter(meeting => masks.all(mask => mask.covers(meeting.child[mask.gene])))
+    if rng.below(2) == 0 {
+      value = model.shows(0, all[rng.below(all.size)].child)
+      words.push("t0=v{value}")
+      met.retain(meeting => model.shows(0, meeting.child) == value)
+    }
+
+    rng.shuffle(edit words)
+    match progeny.plan(words.join(" "), Ratio { numerator: 9, denominator: 10 }) {
+      :impossible => expect met.is_empty()
+      :sow(Trial { chance, .. }) | :too_rare(chance) => {
+        expect not met.is_empty() and is_share(chance, met, total(all))
       }
     }
   }

@@ -4,18 +4,19 @@ import big { Nat }
 import ../chance { Ratio }
 import ../gene_map { Gene }
 import ../inheritance { Seed, can_occur, is_same_kind, is_share_of }
-import ../masking { appearance, applies, shown_value }
+import ../masking { appearance, applies, meets, shown_value }
 import ../offspring { Offspring, is_distribution, is_outcome_of, kinds_stand_for_seeds }
 import ../phenotypes { Phenotype, adds_up_to_one, are_phenotypes_of, is_grouping_of }
 import ../plan { Plan, Trial }
 import ../plant { Plant }
 import ../target { Target }
-import ../traits { Rule, Trait }
+import ../traits { Condition, Rule, Trait }
 
 proof fn a_kind_shows_one_value(one: Plant, other: Plant, genes: [Gene]) {
   require is_same_kind(one, other, genes)
 
   claim every about: Trait { shown_value(about, one) == shown_value(about, other) }
+  claim every condition: Condition { meets(one, condition) == meets(other, condition) }
 
   prove every rule: Rule { applies(rule, one) == applies(rule, other) }
 }
