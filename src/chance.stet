@@ -50,6 +50,12 @@ pub fn divide(number: Nat, divisor: Nat) -> Nat {
   division.quotient
 }
 
+pub fn divide_up(number: Nat, divisor: Nat) -> Nat {
+  division = number.div_rem(divisor) else panic("the divisor is not zero")
+  if division.remainder.is_zero() { return division.quotient }
+  division.quotient.add(Nat.from_u64(1))
+}
+
 // Returns the nearest double, for display.
 export fn Fraction.to_float(self) -> F64 {
   quotient = @numerator.to_integer().divide_to_float(@denominator.to_integer())

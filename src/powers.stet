@@ -3,7 +3,7 @@
 part proofs/powers
 
 import big { Nat, power }
-import ./chance { Fraction, divide }
+import ./chance { Fraction, divide, divide_up }
 
 // Returns true if base ^ exponent <= limit / out_of.
 pub fn is_power_at_most(base: Fraction, exponent: Int, limit: u64, out_of: u64) -> Bool {
@@ -30,21 +30,21 @@ pub fn is_power_at_most(base: Fraction, exponent: Int, limit: u64, out_of: u64) 
   }
 }
 
-fn is_at_most(above: Nat, below: Nat, limit: u64, out_of: u64) -> Bool {
+pub fn is_at_most(above: Nat, below: Nat, limit: u64, out_of: u64) -> Bool {
   claim result == (above.value() * out_of <= limit * below.value())
 
   above.mul(Nat.from_u64(out_of)).compare(Nat.from_u64(limit).mul(below)) <= 0
 }
 
 // A fraction lies from low / scale to high / scale.
-data Bounds { low: Nat, high: Nat }
+pub data Bounds { low: Nat, high: Nat }
 
 spec fn Bounds.hold(self, above: Int, below: Int, scale: Int) -> Bool {
   0 <= above and 0 < below and @low.value() * below <= above * scale <= @high.value() * below
 }
 
 // Each call halves the exponent, so this goes 64 calls deep at most.
-fn power_bounds(base: Fraction, exponent: Int, scale: Nat) -> Bounds {
+pub fn power_bounds(base: Fraction, exponent: Int, scale: Nat) -> Bounds {
   proved require exponent >= 0, scale.value() > 0
 
   spec above = base.numerator.value()
@@ -90,15 +90,15 @@ fn power_bounds(base: Fraction, exponent: Int, scale: Nat) -> Bounds {
   bounds
 }
 
-// Multiplies by bounds that are on `other_scale`, and rounds outward.
-fn Bounds.times(self, other: Bounds, other_scale: Nat) -> Bounds {
+// Multiplies by bounds that are on `other_scale`, and rounds outward. An exact product stays exact.
+pub fn Bounds.times(self, other: Bounds, other_scale: Nat) -> Bounds {
   proved require other_scale.value() > 0
 
   claim result.surround_product(self, other, other_scale.value())
 
   Bounds {
     low: divide(@low.mul(other.low), other_scale),
-    high: divide(@high.mul(other.high), other_scale).add(Nat.from_u64(1)),
+    high: divide_up(@high.mul(other.high), other_scale),
   }
 }
 
