@@ -18,6 +18,7 @@ import ./src/phenotypes {
 import ./src/plan { Plan, Trial, plan_trial }
 import ./src/plant { Plant, check_fits, is_plant_of }
 import ./src/proofs/showing { phenotypes_follow_the_seeds, plan_follows_the_seeds }
+import ./src/seeds { TrialOptions }
 import ./src/target { Target }
 
 // All that a cross can give. It has its own copy of the crop.
@@ -79,25 +80,42 @@ export fn Progeny.phenotypes(self) -> List<Phenotype> {
 }
 
 // Plans a trial that finds at least one plant with all the wanted traits and genes, such as
-// "flower=purple Pollen=L/_". The confidence has to be above 0 and below 1.
+// "flower=purple Pollen=L/_", from seeds that all grow. The confidence has to be above 0 and
+// below 1.
 export fn Progeny.plan(self, wanted: [u8], confidence: Ratio) -> Plan fails Problem {
   claim if @read_target(wanted) fails _ { fails }
   claim if @read_target(wanted) returns target {
     if 0 < confidence.numerator < confidence.denominator {
-      succeeds and result.is_right(@offspring(), target, confidence)
+      succeeds and result.is_right(@offspring(), target, TrialOptions {}, confidence)
+    } else {
+      fails
+    }
+  }
+
+  @plan_with(wanted, TrialOptions {}, confidence)
+}
+
+// Plans a trial as `plan` does, but for any number of plants and any germination rate.
+export fn Progeny.plan_with(self, wanted: [u8], options: TrialOptions, confidence: Ratio) -> Plan
+    fails Problem {
+  claim if @read_target(wanted) fails _ { fails }
+  claim if @read_target(wanted) returns target {
+    if options.are_in_range() and 0 < confidence.numerator < confidence.denominator {
+      succeeds and result.is_right(@offspring(), target, options, confidence)
     } else {
       fails
     }
   }
 
   target = @read_target(wanted)
+  options.check()
 
   // No number of seeds gives certainty.
   if not 0 < confidence.numerator < confidence.denominator {
     refuse("the confidence has to be above 0 and below 1")
   }
 
-  plan_trial(@kinds, @denominator, target, confidence)
+  plan_trial(@kinds, @denominator, target, options, confidence)
 }
 
 fn Progeny.read_target(self, wanted: [u8]) -> Target {
@@ -111,6 +129,7 @@ pub proof fn a_plan_follows_the_parents(
   first: Plant,
   second: Plant,
   wanted: Str,
+  options: TrialOptions,
   confidence: Ratio,
   progeny: Progeny,
   target: Target,
@@ -118,7 +137,8 @@ pub proof fn a_plan_follows_the_parents(
 ) {
   require Progeny.of(crop, first, second) returns crossed and identical(crossed, progeny)
   require progeny.read_target(wanted) returns parsed and identical(parsed, target)
-  require progeny.plan(wanted, confidence) returns planned and identical(planned, plan)
+  require progeny.plan_with(wanted, options, confidence) returns planned
+    and identical(planned, plan)
 
   spec seeds = all_seeds(crop.genes, first, second)
 
@@ -128,7 +148,7 @@ pub proof fn a_plan_follows_the_parents(
     is_share_of(chance, seeds, plant => target.wants(plant))
   }
 
-  plan_follows_the_seeds(plan, target, confidence, progeny.offspring(), seeds, crop.genes)
+  plan_follows_the_seeds(plan, target, options, confidence, progeny.offspring(), seeds, crop.genes)
 }
 
 // Whatever a seed of these parents can show is listed, with the chance that a seed shows it.

@@ -3,13 +3,13 @@
 import big { Nat }
 import ./chance { Fraction, Ratio }
 import ./offspring { Offspring, is_distribution }
-import ./seeds { is_enough, is_fewest, seeds_needed }
+import ./seeds { TrialOptions, is_enough, is_fewest, seeds_needed }
 import ./target { Target }
 
 pub data Trial {
-  // The chance that one seed meets the target.
+  // The chance that one seed meets the target, whether or not it grows.
   chance: Fraction,
-  // The fewest seeds that include such a plant with the chosen confidence.
+  // The fewest seeds to sow that give enough such plants with the chosen confidence.
   seeds: Int,
 }
 
@@ -30,16 +30,22 @@ spec fn weight_meeting(offspring: [Offspring], target: Target) -> Int {
   offspring.sum(kind => if target.wants(kind.plant) { kind.chance.numerator.value() } else { 0 })
 }
 
-pub spec fn Plan.is_right(self, offspring: [Offspring], target: Target, confidence: Ratio) -> Bool {
+pub spec fn Plan.is_right(
+  self,
+  offspring: [Offspring],
+  target: Target,
+  options: TrialOptions,
+  confidence: Ratio,
+) -> Bool {
   is_possible = any kind in offspring { target.wants(kind.plant) }
   match self {
     :impossible => not is_possible
     :sow(trial) => is_possible
       and is_chance_of(trial.chance, offspring, target)
-      and is_fewest(trial.seeds, trial.chance, confidence)
+      and is_fewest(trial.seeds, trial.chance, options, confidence)
     :too_rare(chance) => is_possible
       and is_chance_of(chance, offspring, target)
-      and not is_enough(Int.max_value(), chance, confidence)
+      and not is_enough(Int.max_value(), chance, options, confidence)
   }
 }
 
@@ -47,12 +53,14 @@ pub fn plan_trial(
   offspring: [Offspring],
   denominator: Nat,
   target: Target,
+  options: TrialOptions,
   confidence: Ratio,
 ) -> Plan {
   require 0 < confidence.numerator < confidence.denominator
   proved require is_distribution(offspring, denominator) and denominator.value() > 0
+  proved require options.are_in_range()
 
-  claim result.is_right(offspring, target, confidence)
+  claim result.is_right(offspring, target, options, confidence)
 
   var numerator = Nat.zero()
   for at, kind in offspring {
@@ -64,6 +72,6 @@ pub fn plan_trial(
   if numerator.is_zero() { return :impossible }
 
   chance = Fraction { numerator, denominator }
-  seeds = seeds_needed(chance, confidence) else return :too_rare(chance)
+  seeds = seeds_needed(chance, options, confidence) else return :too_rare(chance)
   :sow(Trial { chance, seeds })
 }

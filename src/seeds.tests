@@ -7,7 +7,11 @@ fn seeds(chance: Str, confidence: Str) -> Int? {
     denominator: Nat.from_u64(u64(ratio.denominator)),
   }
 
-  seeds_needed(fraction, Ratio.parse(confidence) else panic("the confidence is a ratio"))
+  seeds_needed(
+    fraction,
+    TrialOptions {},
+    Ratio.parse(confidence) else panic("the confidence is a ratio"),
+  )
 }
 
 // These are in breeders' tables.

@@ -3,6 +3,7 @@
 import /src/chance { Ratio }
 import /src/crop { Crop }
 import /src/input { Problem }
+import /src/seeds { TrialOptions }
 import /odds { Progeny }
 
 const sweet_pea: [u8] = embed "../hosts/c/sweet_pea.crop"
@@ -16,8 +17,14 @@ fn cross(description: [u8], first: Str, second: Str) -> Progeny {
 
 fn ratio(text: Str) -> Ratio { Ratio.parse(text) else panic("the text is a ratio") }
 
-fn Progeny.advice(self, wanted: Str) -> Text {
-  match @plan(wanted, ratio("95%")) {
+fn Progeny.advice(
+  self,
+  wanted: Str,
+  plants: Int = 1,
+  rate: Str = "1",
+  confidence: Str = "95%",
+) -> Text {
+  match @plan_with(wanted, TrialOptions { plants, germination: ratio(rate) }, ratio(confidence)) {
     :impossible => "impossible"
     :sow(trial) => "{trial.seeds} seeds at {trial.chance.text()}"
     :too_rare(chance) => "too rare at {chance.text()}"
@@ -61,4 +68,65 @@ test "a gene that's written wrongly in a target is refused" {
   )
   progeny = cross(sweet_pea, hybrid, hybrid)
   expect progeny.advice(wanted) fails Problem { message, line: 0 }
+}
+
+const red_and_long = "flower=red pollen=long"
+
+test "more plants or a lower rate need more seeds, at the same chance" {
+  progeny = cross(sweet_pea, hybrid, tester)
+  expect progeny.advice(red_and_long) == "99 seeds at 3/100"
+  expect progeny.advice(red_and_long, 1, "80%") == "124 seeds at 3/100"
+  expect progeny.advice(red_and_long, 5) == "303 seeds at 3/100"
+  expect progeny.advice(red_and_long, 5, "80%") == "379 seeds at 3/100"
+}
+
+expect cross(sweet_pea, hybrid, hybrid).advice("Color=C/C Pigment=P/P", 3, "90%")
+  == "110 seeds at 1/16"
+
+test "reaching the confidence exactly is enough" {
+  progeny = cross(sweet_pea, hybrid, tester)
+  expect progeny.advice("Color=C/c", 2, confidence: "11/16") == "4 seeds at 1/2"
+  expect progeny.advice("Color=C/c", 2, confidence: "0.687500000000000001") == "5 seeds at 1/2"
+  expect progeny.advice("Color=C/c", 1000, confidence: "50%") == "1999 seeds at 1/2"
+}
+
+test "a certain target needs a seed for each plant, unless some don't grow" {
+  progeny = cross(sweet_pea, tester, tester)
+  expect progeny.advice("flower=white", 10) == "10 seeds at 1/1"
+  expect progeny.advice("flower=white", 10, "90%") == "13 seeds at 1/1"
+}
+
+const tight_link = "gene A A a\ngene B B b\nlink A B 0.000000001"
+
+expect cross(tight_link, "A=A/a B=B/b", "A=a/a B=b/b").advice("A=A/a B=b/b", 1000, "80%")
+  == "2631442795180 seeds at 1/2000000000"
+
+test "one more plant can make a trial too rare" {
+  progeny = cross(tight_link, "A=A/a B=B/b", "A=A/a B=B/b")
+  (plants, advice) =
+    each((1, "2772588722239781238 seeds"), (2, "6713387960066642614 seeds"), (3, "too rare"))
+  expect progeny.advice("A=A/A B=b/b", plants, confidence: "50%")
+    == "{advice} at 1/4000000000000000000"
+}
+
+const impossible = "flower=purple Color=c/c"
+
+expect cross(sweet_pea, hybrid, hybrid).advice(impossible, 1000, "1%") == "impossible"
+
+fn expect_refused(options: TrialOptions, message: Str) {
+  progeny = cross(sweet_pea, hybrid, hybrid)
+  for wanted in ["flower=purple", impossible] {
+    expect progeny.plan_with(wanted, options, ratio("95%")) fails Problem { message, line: 0 }
+  }
+}
+
+test "plants out of range are refused, even for an impossible target" {
+  plants = each(0, 1001, -1, Int.min_value(), Int.max_value())
+  expect_refused(TrialOptions { plants }, "the plants have to be from 1 to 1000")
+}
+
+test "a rate out of range is refused, even for an impossible target" {
+  (numerator, denominator) = each((0, 1), (101, 100), (0, 0), (1, 0), (-1, 2), (-1, -2), (-2, -1))
+  options = TrialOptions { germination: Ratio { numerator, denominator } }
+  expect_refused(options, "the germination rate has to be above 0 and at most 1")
 }

@@ -9,6 +9,7 @@ import ../offspring { Offspring, is_distribution, is_outcome_of, kinds_stand_for
 import ../phenotypes { Phenotype, adds_up_to_one, are_phenotypes_of, is_grouping_of }
 import ../plan { Plan, Trial }
 import ../plant { Plant }
+import ../seeds { TrialOptions }
 import ../target { Target }
 import ../traits { Condition, Rule, Trait }
 
@@ -24,12 +25,14 @@ proof fn a_kind_shows_one_value(one: Plant, other: Plant, genes: [Gene]) {
 pub proof fn plan_follows_the_seeds(
   plan: Plan,
   target: Target,
+  options: TrialOptions,
   confidence: Ratio,
   offspring: [Offspring],
   seeds: [Seed],
   genes: [Gene],
 ) {
-  require plan.is_right(offspring, target, confidence), is_outcome_of(offspring, seeds, genes)
+  require plan.is_right(offspring, target, options, confidence),
+    is_outcome_of(offspring, seeds, genes)
   require every kind in offspring { kind.chance.numerator.value() > 0 }
   require every seed in seeds { seed.weight >= 0 }
 
