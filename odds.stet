@@ -15,7 +15,7 @@ import ./src/offspring {
 import ./src/phenotypes {
   Phenotype, adds_up_to_one, are_phenotypes_of, is_grouping_of, list_phenotypes,
 }
-import ./src/plan { Plan, Trial, plan_trial }
+import ./src/plan { Plan, PlotConfidence, Trial, judge_plot, plan_trial }
 import ./src/plant { Plant, check_fits, is_plant_of }
 import ./src/proofs/showing { phenotypes_follow_the_seeds, plan_follows_the_seeds }
 import ./src/seeds { TrialOptions }
@@ -116,6 +116,29 @@ export fn Progeny.plan_with(self, wanted: [u8], options: TrialOptions, confidenc
   }
 
   plan_trial(@kinds, @denominator, target, options, confidence)
+}
+
+// Returns the confidence that sowing this many seeds gives enough wanted plants.
+export fn Progeny.plot_confidence(
+  self,
+  wanted: [u8],
+  options: TrialOptions,
+  seeds: Int,
+) -> PlotConfidence fails Problem {
+  claim if @read_target(wanted) fails _ { fails }
+  claim if @read_target(wanted) returns target {
+    if options.are_in_range() and seeds >= 0 {
+      succeeds and result.is_right(@offspring(), target, options, seeds)
+    } else {
+      fails
+    }
+  }
+
+  target = @read_target(wanted)
+  options.check()
+  if seeds < 0 { refuse("the seeds sown can't be fewer than 0") }
+
+  judge_plot(@kinds, @denominator, target, options, seeds)
 }
 
 fn Progeny.read_target(self, wanted: [u8]) -> Target {

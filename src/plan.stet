@@ -1,9 +1,9 @@
-// Decides whether a cross can meet a target, and how many seeds to sow for it.
+// Decides whether a cross can meet a target, how many seeds to sow for it, and what a plot buys.
 
 import big { Nat }
 import ./chance { Fraction, Ratio }
 import ./offspring { Offspring, is_distribution }
-import ./seeds { TrialOptions, is_enough, is_fewest, seeds_needed }
+import ./seeds { TrialOptions, confidence_bought, is_bought, is_enough, is_fewest, seeds_needed }
 import ./target { Target }
 
 pub data Trial {
@@ -19,6 +19,13 @@ pub type Plan =
   | sow(Trial)
   // A seed has this chance, which is above zero, but the trial needs more than 2^63 - 1 of them.
   | too_rare(Fraction)
+
+// What a number of seeds buys.
+pub type PlotConfidence =
+  // No offspring of this cross meets the target.
+  | impossible
+  // The chance of enough wanted plants, rounded down. It's 1,000,000 only if they're certain.
+  | millionths(Int)
 
 // Says that this is the total chance of the offspring that meet the target.
 pub spec fn is_chance_of(chance: Fraction, offspring: [Offspring], target: Target) -> Bool {
@@ -62,6 +69,54 @@ pub fn plan_trial(
 
   claim result.is_right(offspring, target, options, confidence)
 
+  chance = chance_of(offspring, denominator, target) else return :impossible
+  seeds = seeds_needed(chance, options, confidence) else return :too_rare(chance)
+  :sow(Trial { chance, seeds })
+}
+
+pub spec fn PlotConfidence.is_right(
+  self,
+  offspring: [Offspring],
+  target: Target,
+  options: TrialOptions,
+  seeds: Int,
+) -> Bool {
+  is_possible = any kind in offspring { target.wants(kind.plant) }
+  match self {
+    :impossible => not is_possible
+    :millionths(bought) => is_possible and any chance: Fraction {
+      is_chance_of(chance, offspring, target) and is_bought(bought, seeds, chance, options)
+    }
+  }
+}
+
+pub fn judge_plot(
+  offspring: [Offspring],
+  denominator: Nat,
+  target: Target,
+  options: TrialOptions,
+  seeds: Int,
+) -> PlotConfidence {
+  require seeds >= 0
+  proved require is_distribution(offspring, denominator) and denominator.value() > 0
+  proved require options.are_in_range()
+
+  claim result.is_right(offspring, target, options, seeds)
+
+  chance = chance_of(offspring, denominator, target) else return :impossible
+  :millionths(confidence_bought(seeds, chance, options))
+}
+
+// Returns the chance that a seed meets the target, or none if no seed can.
+fn chance_of(offspring: [Offspring], denominator: Nat, target: Target) -> Fraction? {
+  proved require is_distribution(offspring, denominator) and denominator.value() > 0
+
+  claim (result is not none) == any kind in offspring { target.wants(kind.plant) }
+  claim if result is some(chance) {
+    is_chance_of(chance, offspring, target)
+      and chance.numerator.value() <= chance.denominator.value()
+  }
+
   var numerator = Nat.zero()
   for at, kind in offspring {
     invariant numerator.value() == weight_meeting(offspring[..at], target)
@@ -69,9 +124,5 @@ pub fn plan_trial(
     if target.is_met_by(kind.plant) { numerator = numerator.add(kind.chance.numerator) }
   }
 
-  if numerator.is_zero() { return :impossible }
-
-  chance = Fraction { numerator, denominator }
-  seeds = seeds_needed(chance, options, confidence) else return :too_rare(chance)
-  :sow(Trial { chance, seeds })
+  if numerator.is_zero() { none } else { Fraction { numerator, denominator } }
 }

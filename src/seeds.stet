@@ -1,4 +1,5 @@
-// How many seeds it takes to be confident of enough wanted plants.
+// How many seeds it takes to be confident of enough wanted plants, and how confident some seeds
+// make it.
 
 import big { Nat, power }
 import ./chance { Fraction, Ratio }
@@ -26,19 +27,35 @@ pub fn TrialOptions.check(self) {
   }
 }
 
-// Says that the chance of enough plants is at least the confidence. A seed counts if it grows and
-// meets the target.
+// The equally likely ways in which one seed can turn out.
+spec fn seed_ways(chance: Fraction, options: TrialOptions) -> Int {
+  chance.denominator.value() * options.germination.denominator
+}
+
+// The ways in which it counts, as it both meets the target and grows.
+spec fn seed_hits(chance: Fraction, options: TrialOptions) -> Int {
+  chance.numerator.value() * options.germination.numerator
+}
+
+spec fn all_trials(seeds: Int, chance: Fraction, options: TrialOptions) -> Int {
+  power(seed_ways(chance, options), seeds)
+}
+
+spec fn good_trials(seeds: Int, chance: Fraction, options: TrialOptions) -> Int {
+  hits = seed_hits(chance, options)
+  misses = seed_ways(chance, options) - hits
+  all_trials(seeds, chance, options) - short_trials(seeds, options.plants, hits, misses)
+}
+
+// Says that the chance of enough plants is at least the confidence.
 pub spec fn is_enough(
   seeds: Int,
   chance: Fraction,
   options: TrialOptions,
   confidence: Ratio,
 ) -> Bool {
-  hits = chance.numerator.value() * options.germination.numerator
-  ways = chance.denominator.value() * options.germination.denominator
-  all_trials = power(ways, seeds)
-  good_trials = all_trials - short_trials(seeds, options.plants, hits, ways - hits)
-  good_trials * confidence.denominator >= confidence.numerator * all_trials
+  good_trials(seeds, chance, options) * confidence.denominator
+    >= confidence.numerator * all_trials(seeds, chance, options)
 }
 
 // Says that this many seeds are enough, and that no smaller number is.
@@ -81,6 +98,48 @@ pub fn seeds_needed(chance: Fraction, options: TrialOptions, confidence: Ratio) 
   }
 
   enough
+}
+
+const million = 1_000_000
+
+// Says that this is the chance of enough plants, in millionths and rounded down.
+pub spec fn is_bought(
+  millionths: Int,
+  seeds: Int,
+  chance: Fraction,
+  options: TrialOptions,
+) -> Bool {
+  all = all_trials(seeds, chance, options)
+  millionths * all <= million * good_trials(seeds, chance, options) < (millionths + 1) * all
+}
+
+// Returns the confidence that these seeds buy, in millionths and rounded down.
+pub fn confidence_bought(seeds: Int, chance: Fraction, options: TrialOptions) -> Int {
+  require seeds >= 0, chance.numerator.compare(chance.denominator) <= 0
+  proved require options.are_in_range()
+
+  claim is_bought(result, seeds, chance, options)
+
+  hit = chance_to_count(chance, options.germination)
+  if hit.numerator.compare(hit.denominator) == 0 and seeds >= options.plants { return million }
+
+  var bought = 0, too_much = million
+  while too_much - bought > 1 {
+    invariant 0 <= bought < too_much <= million
+    invariant is_enough(seeds, chance, options, Ratio { numerator: bought, denominator: million })
+    invariant not is_enough(seeds, chance, options, Ratio {
+      numerator: too_much,
+      denominator: million,
+    })
+
+    // The top is tried first, since a plot that's far larger than it needs to be is slow to
+    // compare.
+    guess = if too_much == million { million - 1 } else { (bought + too_much) / 2 }
+    confidence = Ratio { numerator: guess, denominator: million }
+    if reaches(seeds, options.plants, hit, confidence) { bought = guess } else { too_much = guess }
+  }
+
+  bought
 }
 
 // Returns the chance that a seed both meets the target and grows.

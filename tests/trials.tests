@@ -117,6 +117,7 @@ fn expect_refused(options: TrialOptions, message: Str) {
   progeny = cross(sweet_pea, hybrid, hybrid)
   for wanted in ["flower=purple", impossible] {
     expect progeny.plan_with(wanted, options, ratio("95%")) fails Problem { message, line: 0 }
+    expect progeny.plot_confidence(wanted, options, 200) fails Problem { message, line: 0 }
   }
 }
 
@@ -129,4 +130,68 @@ test "a rate out of range is refused, even for an impossible target" {
   (numerator, denominator) = each((0, 1), (101, 100), (0, 0), (1, 0), (-1, 2), (-1, -2), (-2, -1))
   options = TrialOptions { germination: Ratio { numerator, denominator } }
   expect_refused(options, "the germination rate has to be above 0 and at most 1")
+}
+
+test "seeds below 0 are refused, even for an impossible target" {
+  progeny = cross(sweet_pea, hybrid, hybrid)
+  expect progeny.buys(each(-1, Int.min_value()), each("flower=purple", impossible)) fails Problem {
+    message: "the seeds sown can't be fewer than 0",
+    line: 0,
+  }
+}
+
+// Returns the millionths, or none if the target is impossible.
+fn Progeny.buys(self, seeds: Int, wanted: Str, plants: Int = 1, rate: Str = "1") -> Int? {
+  match @plot_confidence(wanted, TrialOptions { plants, germination: ratio(rate) }, seeds) {
+    :impossible => none
+    :millionths(bought) => bought
+  }
+}
+
+test "a plot's confidence is rounded down to the millionth" {
+  (seeds, bought) = each((379, 950_144), (378, 949_388), (200, 525_511), (5, 0), (4, 0), (0, 0))
+  expect cross(sweet_pea, hybrid, tester).buys(seeds, red_and_long, 5, "80%") == bought
+}
+
+test "a confidence of whole millionths isn't rounded" {
+  progeny = cross(sweet_pea, hybrid, tester)
+  expect progeny.buys(4, "Color=C/c", 2) == 687_500
+  expect progeny.buys(1999, "Color=C/c", 1000) == 500_000
+  expect progeny.buys(3, red_and_long) == 87_327
+  expect progeny.buys(3, red_and_long, 3) == 27
+}
+
+test "a plot buys 100% only if success is certain" {
+  progeny = cross(sweet_pea, tester, tester)
+  expect progeny.buys(each(10, Int.max_value()), "flower=white", 10) == 1_000_000
+  expect progeny.buys(9, "flower=white", 10) == 0
+  expect progeny.buys(Int.max_value(), "flower=white", 10, "90%") == 999_999
+}
+
+test "a target that's too rare to plan for still has a figure" {
+  progeny = cross(tight_link, "A=A/a B=B/b", "A=A/a B=B/b")
+  expect progeny.buys(Int.max_value(), "A=A/A B=b/b", 3) == 405_510
+  expect progeny.buys(1000, "A=A/A B=b/b", 3) == 0
+}
+
+expect cross(sweet_pea, hybrid, hybrid).buys(each(0, 200, Int.max_value()), impossible) is none
+expect cross(sweet_pea, hybrid, hybrid).buys(200, "Color=C/x") fails Problem { .. }
+
+type FewPlants = Int where 1 <= it <= 30
+type Millionths = Int where 1 <= it <= 999_999
+
+test "the planned seeds buy the confidence, and one fewer doesn't" (
+  plants: FewPlants,
+  rate: Millionths,
+  goal: Millionths,
+) {
+  progeny = cross(sweet_pea, hybrid, tester)
+  rate_text = "{rate}/999999"
+  options = TrialOptions { plants, germination: ratio(rate_text) }
+  plan = progeny.plan_with(red_and_long, options, ratio("{goal}/1000000"))
+  :sow(trial) = plan else panic("the target is neither impossible nor too rare")
+  expect progeny.buys(trial.seeds, red_and_long, plants, rate_text) is some(bought)
+    and bought >= goal
+  expect progeny.buys(trial.seeds - 1, red_and_long, plants, rate_text) is some(less)
+    and less < goal
 }
