@@ -1,8 +1,8 @@
 # Odds for a plant cross
 
 A library for C programs. It compiles a crop's gene map and trait rules. Given two parents, it returns
-their offspring's proportions as exact fractions, and how many seeds a trial needs to find at least one
-plant with the wanted traits. It keeps no state of its own, and touches no files.
+their offspring's proportions as exact fractions, and how many seeds a trial needs to find enough plants
+with the wanted traits or genes. It keeps no state of its own, and touches no files.
 
 ## Try it
 
@@ -18,6 +18,39 @@ That lists the offspring by their genes and by their traits, and ends with:
     Seeds needed: 99
 
 To ship the library, write `release` in place of `build`.
+
+## Sizing a trial
+
+Those 99 seeds are for one plant, from seeds that all grow. Say that you need five plants, that four
+seeds in five grow, and that your plot holds 200:
+
+    dist/predict hosts/c/sweet_pea.crop 'Color=C/c Pigment=P/p Pollen=L/l' \
+      'Color=c/c Pigment=p/p Pollen=l/l' 'flower=red pollen=long' 95% \
+      --plants 5 --germination 80% --sown 200
+
+That ends with:
+
+    Wanted
+      flower=red pollen=long  3/100 (3%)
+    Seeds needed: 379
+    Confidence with 200 seeds: 52.5511%
+
+So the plot gives five such plants only about half the time, and 95% takes 379 seeds. The options go in
+any order:
+
+- `--plants` is how many wanted plants you need at least, from 1 to 1,000. The default is 1.
+- `--germination` is the chance that a seed grows, whatever its genes. It's above 0 and at most 1, and
+  the default is 1. The 3/100 is the chance that a seed meets the target, whatever the rate.
+- `--sown` asks what that many seeds buy, from 0 to 2^63 - 1. The figure is rounded down to the millionth,
+  so it's 100% only if success is certain. An impossible target gives `impossible`, and no figure.
+
+A bad value gives a reason and exit 1. An unknown or repeated option, or one with no value, gives the
+usage and exit 2. In C, once the cross is made, the same trial is:
+
+    odds_TrialOptions options = {.plants = 5, .germination = {80, 100}};  // C has to give both.
+    odds_PlanOrProblem plan = odds_Progeny_plan_with(&progeny, wanted, &options, &(odds_Ratio){95, 100});
+    odds_PlotConfidenceOrProblem plot = odds_Progeny_plot_confidence(&progeny, wanted, &options, 200);
+    // Check each one's kinds. Here plan.ok.sow.seeds is 379, and plot.ok.millionths is 525511.
 
 ## Describing a crop
 
@@ -55,7 +88,7 @@ linked genes, and a masked gene still counts. Any other word is about a trait, s
 
 ## Calling it
 
-dist/c/odds.h documents each call, and [predict.c](hosts/c/predict.c) uses them all.
+dist/c/odds.h documents each call, and [predict.c](hosts/c/predict.c) shows them in use.
 
 | Call | Returns | Free it with |
 |-|-|-|
@@ -64,8 +97,10 @@ dist/c/odds.h documents each call, and [predict.c](hosts/c/predict.c) uses them 
 | `odds_Progeny_of` | The cross of two plants | `odds_drop_Progeny` |
 | `odds_Progeny_offspring` | Each kind of plant and its chance. Any can be the next parent | Nothing, as the progeny owns them |
 | `odds_Progeny_phenotypes` | Each combination of traits and its chance | `odds_drop_PhenotypeList` |
-| `odds_Progeny_plan` | `sow` with a chance and a seed count, `impossible`, or `too_rare` if the count is over 2^63 - 1 | `odds_drop_Plan` |
-| `odds_Ratio_parse` | A confidence from text. `(odds_Ratio){95, 100}` also works | Nothing |
+| `odds_Progeny_plan_with` | `sow` with a chance and a seed count, `impossible`, or `too_rare` if the count is over 2^63 - 1 | `odds_drop_Plan` |
+| `odds_Progeny_plan` | The same, for one plant from seeds that all grow | `odds_drop_Plan` |
+| `odds_Progeny_plot_confidence` | The `millionths` of confidence that some seeds buy, or `impossible` | Nothing |
+| `odds_Ratio_parse` | A confidence or a rate from text. `(odds_Ratio){95, 100}` also works | Nothing |
 | `odds_Fraction_text`, `odds_Fraction_to_float` | A chance in lowest terms, or the nearest double | `odds_drop_Text` |
 
 Bad input gives a result whose `failed` has a message, and for a crop a line number, which is 0 if the

@@ -1,5 +1,6 @@
 // A small caller, which prints the odds of one cross.
 #include "odds.h"
+#include <errno.h>
 #include <inttypes.h>
 #include <stdio.h>
 #include <stdlib.h>
@@ -59,13 +60,35 @@ static odds_Progeny cross(const odds_Crop *crop, const char *first_text, const c
   return progeny.ok;
 }
 
-static odds_Plan plan_trial(const odds_Progeny *progeny, const char *wanted, const char *confidence) {
-  odds_RatioOrNone ratio = odds_Ratio_parse(bytes(confidence));
-  if (!ratio.is_some) fputs("trial: write the confidence as 95%, 0.95 or 19/20\n", stderr), exit(1);
+static odds_Ratio read_ratio(const char *name, const char *text) {
+  odds_RatioOrNone ratio = odds_Ratio_parse(bytes(text));
+  if (!ratio.is_some) fprintf(stderr, "trial: write the %s as 95%%, 0.95 or 19/20\n", name), exit(1);
+  return ratio.value;
+}
 
-  odds_PlanOrProblem plan = odds_Progeny_plan(progeny, bytes(wanted), &ratio.value);
+static int64_t read_count(const char *name, const char *text) {
+  char *end;
+  errno = 0;
+  long long count = strtoll(text, &end, 10);
+  if (*text < '0' || *text > '9' || *end != '\0' || errno != 0) {
+    fprintf(stderr, "trial: write the %s as a whole number below 2^63, with no sign\n", name);
+    exit(1);
+  }
+  return count;
+}
+
+static odds_Plan plan_trial(const odds_Progeny *progeny, const char *wanted,
+                            const odds_TrialOptions *options, odds_Ratio confidence) {
+  odds_PlanOrProblem plan = odds_Progeny_plan_with(progeny, bytes(wanted), options, &confidence);
   if (plan.kind == odds_PlanOrProblem_failed) refuse("trial", plan.failed);
   return plan.ok;
+}
+
+static odds_PlotConfidence judge_plot(const odds_Progeny *progeny, const char *wanted,
+                                      const odds_TrialOptions *options, int64_t seeds) {
+  odds_PlotConfidenceOrProblem plot = odds_Progeny_plot_confidence(progeny, bytes(wanted), options, seeds);
+  if (plot.kind == odds_PlotConfidenceOrProblem_failed) refuse("trial", plot.failed);
+  return plot.ok;
 }
 
 static void print_share(odds_Text label, const odds_Fraction *chance) {
@@ -116,19 +139,65 @@ static void print_plan(const odds_Plan *plan, const char *wanted) {
   }
 }
 
-int main(int argc, char **argv) {
-  if (argc != 6) {
-    fputs("usage: predict CROP_FILE PARENT PARENT WANTED CONFIDENCE\n", stderr);
-    return 2;
+static void print_plot(odds_PlotConfidence plot, int64_t seeds) {
+  printf("Confidence with %" PRId64 " seeds: ", seeds);
+  switch (plot.kind) {
+  case odds_PlotConfidence_impossible:
+    puts("impossible");
+    break;
+  case odds_PlotConfidence_millionths:
+    printf("%" PRId64 ".%04" PRId64 "%%\n", plot.millionths / 10000, plot.millionths % 10000);
+    break;
   }
+}
+
+static _Noreturn void usage(void) {
+  fputs("usage: predict CROP_FILE PARENT PARENT WANTED CONFIDENCE"
+        " [--plants N] [--germination RATE] [--sown N]\n", stderr);
+  exit(2);
+}
+
+// Each option's value, or NULL if it isn't given.
+typedef struct { const char *plants, *germination, *sown; } Flags;
+
+static Flags read_flags(int count, char **words) {
+  Flags flags = {0};
+  for (int i = 0; i < count; i += 2) {
+    const char **value = NULL;
+    if (strcmp(words[i], "--plants") == 0) value = &flags.plants;
+    if (strcmp(words[i], "--germination") == 0) value = &flags.germination;
+    if (strcmp(words[i], "--sown") == 0) value = &flags.sown;
+
+    bool has_value = i + 1 < count && strncmp(words[i + 1], "--", 2) != 0;
+    if (!value || *value || !has_value) usage();
+    *value = words[i + 1];
+  }
+  return flags;
+}
+
+int main(int argc, char **argv) {
+  if (argc < 6) usage();
+  Flags flags = read_flags(argc - 6, argv + 6);
 
   odds_Crop crop = compile_file(argv[1]);
   odds_Progeny progeny = cross(&crop, argv[2], argv[3]);
-  odds_Plan plan = plan_trial(&progeny, argv[4], argv[5]);
+  odds_TrialOptions options = {.plants = 1, .germination = {1, 1}};
+  if (flags.plants) options.plants = read_count("plants", flags.plants);
+  if (flags.germination) options.germination = read_ratio("germination rate", flags.germination);
+  odds_Plan plan = plan_trial(&progeny, argv[4], &options, read_ratio("confidence", argv[5]));
+
+  // This comes before any printing, so that a refusal prints no odds.
+  int64_t sown = 0;
+  odds_PlotConfidence plot = {0};
+  if (flags.sown) {
+    sown = read_count("seeds sown", flags.sown);
+    plot = judge_plot(&progeny, argv[4], &options, sown);
+  }
 
   print_offspring(&crop, &progeny);
   print_phenotypes(&progeny);
   print_plan(&plan, argv[4]);
+  if (flags.sown) print_plot(plot, sown);
 
   odds_drop_Plan(&plan);
   odds_drop_Progeny(&progeny);

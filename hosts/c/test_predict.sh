@@ -61,3 +61,47 @@ refuses "second parent: Pigment isn't given" $peas "$hybrid" Color=C/c flower=re
 refuses "trial: flower has no value named 'blue'" $peas "$hybrid" "$hybrid" flower=blue 95%
 refuses "trial: the confidence has to be above 0 and below 1" $peas "$hybrid" "$hybrid" flower=red 95
 refuses "trial: write the confidence as 95%, 0.95 or 19/20" $peas "$hybrid" "$hybrid" flower=red high
+
+# The options go in any order, and change only the end of what's printed.
+sed '$d' "$scratch/expected" > "$scratch/sized"
+printf 'Seeds needed: 379\nConfidence with 200 seeds: 52.5511%%\n' >> "$scratch/sized"
+for options in '--plants 5 --germination 80% --sown 200' '--sown 200 --germination 4/5 --plants 5'; do
+  "$predict" $peas "$hybrid" "$tester" 'flower=red pollen=long' 95% $options > "$scratch/out"
+  diff "$scratch/sized" "$scratch/out"
+done
+
+ends_with() {
+  echo "$1" > "$scratch/line"
+  shift
+  "$predict" $peas "$tester" "$tester" "$@" > "$scratch/out"
+  tail -n 1 "$scratch/out" | diff "$scratch/line" -
+}
+
+most=9223372036854775807
+ends_with 'Seeds needed: 13' flower=white 95% --plants 10 --germination 90%
+ends_with 'Confidence with 10 seeds: 100.0000%' flower=white 95% --plants 10 --sown 10
+ends_with 'Confidence with 9 seeds: 0.0000%' flower=white 95% --plants 10 --sown 9
+ends_with 'Confidence with 1 seeds: 1.0020%' flower=white 95% --germination 0.01002 --sown 1
+ends_with "Confidence with $most seeds: 99.9999%" flower=white 95% --plants 10 --germination 90% --sown $most
+ends_with 'Confidence with 0 seeds: impossible' Color=C/_ 95% --sown 0
+
+for wanted in flower=purple 'flower=purple Color=c/c'; do
+  set -- $peas "$hybrid" "$hybrid" "$wanted" 95%
+  for count in 5x '' ' 5' +5 -1 1.0 9223372036854775808; do
+    refuses "trial: write the plants as a whole number below 2^63, with no sign" "$@" --plants "$count"
+    refuses "trial: write the seeds sown as a whole number below 2^63, with no sign" "$@" --sown "$count"
+  done
+  refuses "trial: the plants have to be from 1 to 1000" "$@" --plants 0
+  refuses "trial: the plants have to be from 1 to 1000" "$@" --plants 1001
+  refuses "trial: the germination rate has to be above 0 and at most 1" "$@" --germination 0
+  refuses "trial: the germination rate has to be above 0 and at most 1" "$@" --germination 101/100
+  refuses "trial: write the germination rate as 95%, 0.95 or 19/20" "$@" --germination most
+done
+
+usage='usage: predict CROP_FILE PARENT PARENT WANTED CONFIDENCE [--plants N] [--germination RATE] [--sown N]'
+for options in '--plants 2 --plants 3' '--seeds 5' 5 --sown '--plants --sown' '--plants 5x --sown'; do
+  status=0
+  "$predict" $peas "$hybrid" "$hybrid" flower=purple 95% $options > "$scratch/out" 2>&1 || status=$?
+  echo "$usage" | diff - "$scratch/out"
+  test $status = 2
+done
