@@ -141,11 +141,42 @@ static void refuses_bad_input_and_carries_on(void) {
   odds_drop_Crop(&crop);
 }
 
+static int64_t seeds_needed(const odds_Progeny *progeny, const char *wanted, odds_TrialOptions options) {
+  odds_PlanOrProblem plan = odds_Progeny_plan_with(progeny, bytes(wanted), &options, &usual);
+  CHECK(plan.kind == odds_PlanOrProblem_ok && plan.ok.kind == odds_Plan_sow);
+  int64_t seeds = plan.ok.sow.seeds;
+  odds_drop_Plan(&plan.ok);
+  return seeds;
+}
+
+static int64_t bought(const odds_Progeny *progeny, const char *wanted, odds_TrialOptions options, int64_t seeds) {
+  odds_PlotConfidenceOrProblem plot = odds_Progeny_plot_confidence(progeny, bytes(wanted), &options, seeds);
+  CHECK(plot.kind == odds_PlotConfidenceOrProblem_ok && plot.ok.kind == odds_PlotConfidence_millionths);
+  return plot.ok.millionths;
+}
+
+static void refuses_a_trial_that_is_out_of_range(void) {
+  odds_Crop crop = wheat();
+  odds_Progeny progeny = cross(&crop, "Height=T/T", &(odds_Pair){0, 0}, &(odds_Pair){0, 1});
+  odds_TrialOptions options = {.plants = 2};  // Its rate is left out.
+  odds_PlanOrProblem plan = odds_Progeny_plan_with(&progeny, bytes("stem=dwarf"), &options, &usual);
+  check_problem(plan.kind == odds_PlanOrProblem_failed, &plan.failed,
+                "the germination rate has to be above 0 and at most 1");
+
+  options.germination = (odds_Ratio){1, 1};
+  odds_PlotConfidenceOrProblem plot = odds_Progeny_plot_confidence(&progeny, bytes("stem=dwarf"), &options, -1);
+  check_problem(plot.kind == odds_PlotConfidenceOrProblem_failed, &plot.failed,
+                "the seeds sown can't be fewer than 0");
+  odds_drop_Progeny(&progeny);
+  odds_drop_Crop(&crop);
+}
+
 static void *plan_repeatedly(void *progeny) {
   for (int i = 0; i < 100; i++) {
     odds_PlanOrProblem plan = odds_Progeny_plan(progeny, bytes("stem=dwarf"), &usual);
     CHECK(plan.kind == odds_PlanOrProblem_ok && plan.ok.kind == odds_Plan_sow && plan.ok.sow.seeds == 11);
     odds_drop_Plan(&plan.ok);
+    CHECK(bought(progeny, "Height=T/t", (odds_TrialOptions){2, {1, 1}}, 4) == 687500);
   }
   return NULL;
 }
@@ -199,6 +230,16 @@ static void makes_the_largest_cross(void) {
   CHECK(plan.ok.sow.seeds == 11 && is_fraction(&plan.ok.sow.chance, "1/4"));
   odds_drop_Plan(&plan.ok);
 
+  // The seed count was worked out in Python, with floats of 5,000 bits.
+  odds_TrialOptions hardest = {odds_max_plants, {1, 1000000000}};
+  CHECK(seeds_needed(&progeny, "G9=b/d", hardest) == 4210308472303);
+  CHECK(bought(&progeny, "G9=b/d", hardest, 4210308472303) == 950000);
+  CHECK(bought(&progeny, "G9=b/d", hardest, 4210308472302) == 949999);
+  CHECK(bought(&progeny, "G9=b/d", hardest, INT64_MAX) == 999999);
+
+  // This is an exact tie, at a chance of 1/2 whose denominator has over 1,000 bits.
+  CHECK(bought(&progeny, "G9=b/_", (odds_TrialOptions){odds_max_plants, {1, 1}}, 1999) == 500000);
+
   // This needs a crossover in every gap of both parents, so it's possible, but only just.
   plan = odds_Progeny_plan(&progeny, bytes("t0=w t1=z t2=w t3=z t4=w t5=z t6=w t7=z t8=w t9=z"), &usual);
   CHECK(plan.kind == odds_PlanOrProblem_ok && plan.ok.kind == odds_Plan_too_rare);
@@ -213,6 +254,7 @@ int main(void) {
   breeds_two_generations();
   a_plant_outlives_its_crop_and_keeps_its_gene_list();
   refuses_bad_input_and_carries_on();
+  refuses_a_trial_that_is_out_of_range();
   threads_share_a_progeny();
   gives_a_chance_of_over_64_bits();
   makes_the_largest_cross();
