@@ -39,7 +39,7 @@ pub fn is_at_most(above: Nat, below: Nat, limit: u64, out_of: u64) -> Bool {
 // A fraction lies from low / scale to high / scale.
 pub data Bounds { low: Nat, high: Nat }
 
-spec fn Bounds.hold(self, above: Int, below: Int, scale: Int) -> Bool {
+pub spec fn Bounds.hold(self, above: Int, below: Int, scale: Int) -> Bool {
   0 <= above and 0 < below and @low.value() * below <= above * scale <= @high.value() * below
 }
 
@@ -102,7 +102,7 @@ pub fn Bounds.times(self, other: Bounds, other_scale: Nat) -> Bounds {
   }
 }
 
-spec fn Bounds.surround_product(self, one: Bounds, other: Bounds, other_scale: Int) -> Bool {
+pub spec fn Bounds.surround_product(self, one: Bounds, other: Bounds, other_scale: Int) -> Bool {
   @low.value() * other_scale <= one.low.value() * other.low.value()
     and one.high.value() * other.high.value() <= @high.value() * other_scale
 }

@@ -4,7 +4,10 @@
 import big { Nat, power }
 import ./chance { Fraction, Ratio }
 import ./input { refuse }
-import ./shortfall { is_shortfall_at_most, max_plants, short_trials }
+import ./shortfall {
+  is_shortfall_at_most, max_plants, one_more_seed_never_hurts, only_sure_seeds_never_fall_short,
+  short_trials, shortfall_is_a_chance,
+}
 
 // How a trial is run. Like a Ratio, it's checked where it's used.
 pub data TrialOptions {
@@ -121,6 +124,10 @@ pub fn confidence_bought(seeds: Int, chance: Fraction, options: TrialOptions) ->
   claim is_bought(result, seeds, chance, options)
 
   hit = chance_to_count(chance, options.germination)
+  spec hits = seed_hits(chance, options)
+  spec misses = seed_ways(chance, options) - hits
+  proof shortfall_is_a_chance(seeds, options.plants, hits, misses)
+  proof only_sure_seeds_never_fall_short(seeds, options.plants, hits, misses)
   if hit.numerator.compare(hit.denominator) == 0 and seeds >= options.plants { return million }
 
   var bought = 0, too_much = million
@@ -177,5 +184,13 @@ proof fn more_seeds_never_hurt(
 
   if fewer < more {
     more_seeds_never_hurt(fewer, more - 1, chance, options, confidence)
+
+    (hits, ways) = (seed_hits(chance, options), seed_ways(chance, options))
+    prove 0 <= hits <= ways
+    prove good_trials(more, chance, options) >= ways * good_trials(more - 1, chance, options) by {
+      one_more_seed_never_hurts(more, options.plants, hits, ways - hits)
+    }
+
+    prove all_trials(more, chance, options) == ways * all_trials(more - 1, chance, options)
   }
 }

@@ -1,8 +1,10 @@
 // The chance that a trial falls short, because fewer of its seeds count than the plants it needs.
 
+part proofs/shortfall
+
 import big { Nat, power }
 import ./chance { Fraction, divide }
-import ./powers { Bounds, is_at_most, is_power_at_most, power_bounds }
+import ./powers { Bounds, is_at_most, is_power_at_most, power_bounds, product_holds }
 
 // The most wanted plants that a trial can ask for.
 export const max_plants = 1000
@@ -34,16 +36,22 @@ pub fn is_shortfall_at_most(
   claim result
     == (short_trials(seeds, plants, hits, ways - hits) * out_of <= limit * power(ways, seeds))
 
-  if seeds < plants { return out_of <= limit }
+  if seeds < plants {
+    proof too_few_seeds_always_fall_short(seeds, plants, hits, ways - hits)
+    return out_of <= limit
+  }
 
   misses = hit.denominator.checked_sub(hit.numerator) else panic("a chance is at most one")
   miss = Fraction { numerator: misses, denominator: hit.denominator }
+  proof one_plant_is_lost_if_all_miss(seeds, hits, ways - hits)
   if plants == 1 { return is_power_at_most(miss, seeds, limit, out_of) }
 
   // Near a plan's answer, the sum's first term is about e ^ -plants at the least, so this many bits
   // are usually enough.
   var scale = Nat.from_u64(1).shl(128 + 2 * plants)
   loop {
+    invariant scale.value() > 0
+
     bounds = shortfall_bounds(seeds, plants, hit, miss, scale)
 
     if is_at_most(bounds.high, scale, limit, out_of) { return true }
@@ -62,15 +70,45 @@ pub fn is_shortfall_at_most(
 // happens with exactly `found` hits, which is C(fatal - 1 + found, found) * miss^fatal * hit^found.
 fn shortfall_bounds(seeds: Int, plants: Int, hit: Fraction, miss: Fraction, scale: Nat) -> Bounds {
   require 1 <= plants <= seeds
+  proved require hit.numerator.value() + miss.numerator.value() == hit.denominator.value()
+  proved require miss.denominator.value() == hit.denominator.value(), scale.value() > 0
+
+  spec hits = hit.numerator.value()
+  spec misses = miss.numerator.value()
+
+  claim result.hold(
+    short_trials(seeds, plants, hits, misses),
+    power(hits + misses, seeds),
+    scale.value(),
+  )
 
   fatal = seeds - plants + 1
   var term = power_bounds(miss, fatal, scale)
   var total = copy term
+  proof one_plant_is_lost_if_all_miss(fatal, hits, misses)
+  proof one_plant_is_lost_if_all_miss(fatal - 1, hits, misses)
   for found in 1..plants {
-    above = hit.numerator.mul(Nat.from_u64(u64(fatal - 1 + found)))
-    below = hit.denominator.mul(Nat.from_u64(u64(found)))
-    term = term.times(Bounds { low: above, high: above }, below)
-    total = Bounds { low: total.low.add(term.low), high: total.high.add(term.high) }
+    invariant are_sums_for(fatal - 1 + found, found, hits, misses, term, total, scale.value())
+
+    sown = fatal - 1 + found
+    above = hit.numerator.mul(Nat.from_u64(u64(sown)))
+    step = Bounds { low: above, high: above }
+    next_term = term.times(step, hit.denominator.mul(Nat.from_u64(u64(found))))
+    next_total = Bounds { low: total.low.add(next_term.low), high: total.high.add(next_term.high) }
+    proof sums_step(
+      sown,
+      found,
+      hits,
+      misses,
+      term,
+      total,
+      scale.value(),
+      step,
+      next_term,
+      next_total,
+    )
+    term = next_term
+    total = next_total
   }
 
   total

@@ -1,7 +1,7 @@
 part of powers
 
 // If two bounds hold a / b and c / d, their rounded product holds the product of those.
-proof fn product_holds(
+pub proof fn product_holds(
   one: Bounds,
   a: Int,
   b: Int,
