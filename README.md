@@ -127,8 +127,9 @@ to its conditions in odds.h, since a zero denominator or a zero top limb stops t
 ## What's proved
 
 These hold for every call that returns. They start from the compiled crop and the two plants, and judge
-the code by a separate, plain statement of what [links](src/inheritance.stet) and
-[rules](src/masking.stet) mean. They take Stet's `big`, `unicode` and `sha256` as given.
+the code by a separate, plain statement of what [links](src/inheritance.stet),
+[rules](src/masking.stet) and [too few plants](src/shortfall.stet) mean. They take Stet's `big`, `unicode`
+and `sha256` as given.
 
 - The offspring's chances are each above zero, and add up to exactly one. So do the phenotypes'.
 - Swapping the parents changes nothing.
@@ -138,14 +139,20 @@ the code by a separate, plain statement of what [links](src/inheritance.stet) an
 - A trait's value is that of its first rule that applies, or else its `otherwise`. Every combination
   that a seed can show is listed once, with the chance that a seed shows it.
 - A trait that lists its values never shows any other. Reading the list is only tested.
-- A plan says `impossible` exactly when no seed of those parents can show all the values that the target
-  names. Otherwise it has the chance that a seed does.
-- The seed count is the smallest n for which 1 - (1 - chance)^n reaches the confidence, with no rounding
-  error. A plan says `too_rare` only if 2^63 - 1 seeds aren't enough.
+- A plan says `impossible` exactly when no seed of those parents can meet every word of the target,
+  whether about a trait or a gene. Otherwise it has the chance that a seed does. Neither the plants nor
+  the rate changes either answer.
+- The seed count is the fewest that give your plants with your confidence, at your germination rate, with
+  no rounding error. A plan says `too_rare` exactly when 2^63 - 1 seeds aren't enough.
+- A plot's confidence is its exact chance of enough plants, rounded down to the millionth. It's 100% only
+  if success is certain, and 0 with fewer seeds than plants.
+- A plot is `impossible` exactly when the plan is. For a confidence in whole millionths, the planned seeds
+  or more buy at least that, and any fewer buy less.
 - Every plant that's read or bred has the fingerprint of its crop's gene list. A crop crosses or writes
   a plant exactly when it has that crop's fingerprint, two of its versions of each gene, and no other
   genes. That the fingerprint tells lists apart is only tested.
-- A plan is refused exactly when its target is, or the confidence isn't above 0 and below 1.
+- A plan or a plot is refused exactly when its target is, or when the plants, the rate, the plan's
+  confidence or the plot's seeds are out of range.
 - Compiling a crop, reading or writing a plant, reading a chance and listing the phenotypes always end
   and never panic, given enough memory. A cross always ends.
 
@@ -160,7 +167,7 @@ the code by a separate, plain statement of what [links](src/inheritance.stet) an
   SHA-256, for which no two texts with the same hash are known.
 - The order of the offspring and of the phenotypes.
 - A fraction's text in lowest terms, and its nearest double, including those far over 64 bits.
-- That a cross never panics, and that a plan and a fraction's text or double end and never panic. The
-  library's indexes and sums are proved to be in range, but a few assumptions, such as that a divisor
-  isn't zero, are checked as it runs.
+- That a cross never panics, and that a plan, a plot's confidence and a fraction's text or double end and
+  never panic, even when a confidence is met exactly. The library's indexes and sums are proved to be in
+  range, but a few assumptions, such as that a divisor isn't zero, are checked as it runs.
 - The C interface and the small caller, which test/hosts.sh runs under sanitizers.

@@ -15,7 +15,7 @@ import ./src/offspring {
 import ./src/phenotypes {
   Phenotype, adds_up_to_one, are_phenotypes_of, is_grouping_of, list_phenotypes,
 }
-import ./src/plan { Plan, PlotConfidence, Trial, judge_plot, plan_trial }
+import ./src/plan { Plan, PlotConfidence, Trial, judge_plot, plan_trial, right_answers_agree }
 import ./src/plant { Plant, check_fits, is_plant_of }
 import ./src/proofs/showing { phenotypes_follow_the_seeds, plan_follows_the_seeds }
 import ./src/seeds { TrialOptions }
@@ -172,6 +172,51 @@ pub proof fn a_plan_follows_the_parents(
   }
 
   plan_follows_the_seeds(plan, target, options, confidence, progeny.offspring(), seeds, crop.genes)
+}
+
+pub proof fn options_change_no_chance(
+  progeny: Progeny,
+  wanted: [u8],
+  options: TrialOptions,
+  other_options: TrialOptions,
+  confidence: Ratio,
+  plan: Plan,
+  other: Plan,
+) {
+  require progeny.plan_with(wanted, options, confidence) returns first and identical(first, plan)
+  require progeny.plan_with(wanted, other_options, confidence) returns second
+    and identical(second, other)
+
+  claim (plan is :impossible) == (other is :impossible)
+  claim if plan is :sow(Trial { chance, .. }) | :too_rare(chance) {
+    other is :sow(Trial { chance: same, .. }) | :too_rare(same)
+      and chance.numerator.value() == same.numerator.value()
+      and chance.denominator == same.denominator
+  }
+}
+
+// Seeds buy a confidence of whole millionths exactly when they're at least as many as its plan has.
+pub proof fn a_plot_agrees_with_the_plan(
+  progeny: Progeny,
+  wanted: [u8],
+  options: TrialOptions,
+  confidence: Ratio,
+  seeds: Int,
+  plan: Plan,
+  plot: PlotConfidence,
+) {
+  require progeny.plan_with(wanted, options, confidence) returns planned
+    and identical(planned, plan)
+  require progeny.plot_confidence(wanted, options, seeds) returns judged and identical(judged, plot)
+
+  claim (plot is :impossible) == (plan is :impossible)
+  claim if confidence.denominator == 1_000_000 and plot is :millionths(bought) {
+    (bought >= confidence.numerator) == (plan is :sow(trial) and seeds >= trial.seeds)
+  }
+
+  if progeny.read_target(wanted) returns target {
+    right_answers_agree(plan, plot, progeny.offspring(), target, options, confidence, seeds)
+  }
 }
 
 // Whatever a seed of these parents can show is listed, with the chance that a seed shows it.

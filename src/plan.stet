@@ -1,9 +1,14 @@
 // Decides whether a cross can meet a target, how many seeds to sow for it, and what a plot buys.
 
+part proofs/plan
+
 import big { Nat }
 import ./chance { Fraction, Ratio }
 import ./offspring { Offspring, is_distribution }
-import ./seeds { TrialOptions, confidence_bought, is_bought, is_enough, is_fewest, seeds_needed }
+import ./seeds {
+  TrialOptions, confidence_bought, is_bought, is_enough, is_fewest, more_seeds_never_hurt,
+  rounding_loses_no_millionth, seeds_needed,
+}
 import ./target { Target }
 
 pub data Trial {

@@ -1,12 +1,15 @@
 // How many seeds it takes to be confident of enough wanted plants, and how confident some seeds
 // make it.
 
+part proofs/seeds
+
 import big { Nat, power }
 import ./chance { Fraction, Ratio }
 import ./input { refuse }
 import ./shortfall {
-  is_shortfall_at_most, max_plants, one_more_seed_never_hurts, only_sure_seeds_never_fall_short,
-  short_trials, shortfall_is_a_chance,
+  is_shortfall_at_most, max_plants, one_more_seed_never_hurts, one_plant_is_lost_if_all_miss,
+  only_sure_seeds_never_fall_short, short_trials, shortfall_is_a_chance,
+  too_few_seeds_always_fall_short,
 }
 
 // How a trial is run. Like a Ratio, it's checked where it's used.
@@ -167,30 +170,39 @@ fn reaches(seeds: Int, plants: Int, hit: Fraction, confidence: Ratio) -> Bool {
   is_shortfall_at_most(seeds, plants, hit, u64(risk), u64(confidence.denominator))
 }
 
-proof fn more_seeds_never_hurt(
-  fewer: Int,
-  more: Int,
+// With the default options, the chance of success is 1 - (1 - chance) ^ seeds.
+pub proof fn one_plant_takes_one_hit(seeds: Int, chance: Fraction) {
+  spec ways = chance.denominator.value()
+
+  claim all_trials(seeds, chance, TrialOptions {}) == power(ways, seeds)
+  claim good_trials(seeds, chance, TrialOptions {})
+    == power(ways, seeds) - power(ways - chance.numerator.value(), seeds)
+
+  one_plant_is_lost_if_all_miss(seeds, chance.numerator.value(), ways - chance.numerator.value())
+}
+
+// A plot that could fail is never called certain, and one that can't succeed gives no hope.
+pub proof fn a_plot_promises_no_more_than_it_can_give(
+  bought: Int,
+  seeds: Int,
   chance: Fraction,
   options: TrialOptions,
-  confidence: Ratio,
 ) {
-  require 0 <= fewer <= more, 0 < confidence.numerator < confidence.denominator
-  require chance.numerator.value() <= chance.denominator.value(), options.are_in_range()
-  decreases more
+  require seeds >= 0, chance.numerator.value() <= chance.denominator.value(), options.are_in_range()
+  require is_bought(bought, seeds, chance, options)
 
-  claim if is_enough(fewer, chance, options, confidence) {
-    is_enough(more, chance, options, confidence)
-  }
+  claim 0 <= bought <= 1_000_000
+  claim if seeds < options.plants { bought == 0 }
+  claim (bought == 1_000_000)
+    == (seeds >= options.plants
+      and chance.numerator.value() == chance.denominator.value()
+      and options.germination.numerator == options.germination.denominator)
 
-  if fewer < more {
-    more_seeds_never_hurt(fewer, more - 1, chance, options, confidence)
-
-    (hits, ways) = (seed_hits(chance, options), seed_ways(chance, options))
-    prove 0 <= hits <= ways
-    prove good_trials(more, chance, options) >= ways * good_trials(more - 1, chance, options) by {
-      one_more_seed_never_hurts(more, options.plants, hits, ways - hits)
-    }
-
-    prove all_trials(more, chance, options) == ways * all_trials(more - 1, chance, options)
+  hits = seed_hits(chance, options)
+  misses = seed_ways(chance, options) - hits
+  shortfall_is_a_chance(seeds, options.plants, hits, misses)
+  only_sure_seeds_never_fall_short(seeds, options.plants, hits, misses)
+  if seeds < options.plants {
+    too_few_seeds_always_fall_short(seeds, options.plants, hits, misses)
   }
 }
