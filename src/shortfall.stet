@@ -50,8 +50,6 @@ pub fn is_shortfall_at_most(
   // are usually enough.
   var scale = Nat.from_u64(1).shl(128 + 2 * plants)
   loop {
-    invariant scale.value() > 0
-
     bounds = shortfall_bounds(seeds, plants, hit, miss, scale)
 
     if is_at_most(bounds.high, scale, limit, out_of) { return true }
@@ -86,7 +84,6 @@ fn shortfall_bounds(seeds: Int, plants: Int, hit: Fraction, miss: Fraction, scal
   var term = power_bounds(miss, fatal, scale)
   var total = copy term
   proof one_plant_is_lost_if_all_miss(fatal, hits, misses)
-  proof one_plant_is_lost_if_all_miss(fatal - 1, hits, misses)
   for found in 1..plants {
     invariant are_sums_for(fatal - 1 + found, found, hits, misses, term, total, scale.value())
 

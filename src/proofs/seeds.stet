@@ -10,8 +10,6 @@ pub proof fn rounding_loses_no_millionth(
   require is_bought(bought, seeds, chance, options), confidence.denominator == million
 
   claim is_enough(seeds, chance, options, confidence) == (confidence.numerator <= bought)
-
-  scaling_keeps_order(bought, confidence.numerator, all_trials(seeds, chance, options))
 }
 
 pub proof fn more_seeds_never_hurt(
@@ -33,7 +31,6 @@ pub proof fn more_seeds_never_hurt(
     more_seeds_never_hurt(fewer, more - 1, chance, options, confidence)
 
     (hits, ways) = (seed_hits(chance, options), seed_ways(chance, options))
-    prove 0 <= hits <= ways
     prove good_trials(more, chance, options) >= ways * good_trials(more - 1, chance, options) by {
       one_more_seed_never_hurts(more, options.plants, hits, ways - hits)
     }

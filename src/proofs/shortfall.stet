@@ -28,9 +28,6 @@ pub proof fn shortfall_is_a_chance(seeds: Int, plants: Int, hits: Int, misses: I
   if seeds > 0 {
     shortfall_is_a_chance(seeds - 1, plants - 1, hits, misses)
     shortfall_is_a_chance(seeds - 1, plants, hits, misses)
-    all = power(hits + misses, seeds - 1)
-    mul_monotonic(short_trials(seeds - 1, plants - 1, hits, misses), all, hits)
-    mul_monotonic(short_trials(seeds - 1, plants, hits, misses), all, misses)
   }
 }
 
@@ -46,19 +43,6 @@ pub proof fn only_sure_seeds_never_fall_short(seeds: Int, plants: Int, hits: Int
 
     only_sure_seeds_never_fall_short(seeds - 1, plants, hits, misses)
     shortfall_is_a_chance(seeds - 1, plants - 1, hits, misses)
-    shortfall_is_a_chance(seeds - 1, plants, hits, misses)
-  }
-}
-
-proof fn more_plants_are_harder(seeds: Int, plants: Int, hits: Int, misses: Int) {
-  require hits >= 0, misses >= 0
-
-  claim short_trials(seeds, plants - 1, hits, misses) <= short_trials(seeds, plants, hits, misses)
-
-  shortfall_is_a_chance(seeds, plants, hits, misses)
-  if seeds > 0 {
-    more_plants_are_harder(seeds - 1, plants - 1, hits, misses)
-    more_plants_are_harder(seeds - 1, plants, hits, misses)
   }
 }
 
@@ -67,8 +51,6 @@ pub proof fn one_more_seed_never_hurts(seeds: Int, plants: Int, hits: Int, misse
 
   claim short_trials(seeds, plants, hits, misses)
     <= (hits + misses) * short_trials(seeds - 1, plants, hits, misses)
-
-  more_plants_are_harder(seeds - 1, plants, hits, misses)
 }
 
 proof fn last_seed_hits_or_misses(seeds: Int, found: Int, hits: Int, misses: Int) {
@@ -91,18 +73,6 @@ proof fn term_follows(seeds: Int, found: Int, hits: Int, misses: Int) {
   if seeds > 1 and found > 0 {
     term_follows(seeds - 1, found - 1, hits, misses)
     term_follows(seeds - 1, found, hits, misses)
-    last_seed_hits_or_misses(seeds - 1, found - 1, hits, misses)
-
-    one_fewer = trials_with(seeds - 1, found - 1, hits, misses)
-    before_hit = trials_with(seeds - 2, found - 2, hits, misses)
-    before_miss = trials_with(seeds - 2, found - 1, hits, misses)
-    multiply_both_sides((found - 1) * one_fewer, (seeds - 1) * hits * before_hit, hits)
-    multiply_both_sides(
-      found * trials_with(seeds - 1, found, hits, misses),
-      (seeds - 1) * hits * before_miss,
-      misses,
-    )
-    multiply_both_sides(one_fewer, hits * before_hit + misses * before_miss, (seeds - 1) * hits)
   }
 }
 
@@ -126,9 +96,6 @@ proof fn common_factor_cancels(bounds: Bounds, above: Int, below: Int, factor: I
   require factor > 0
 
   claim bounds.hold(above * factor, below * factor, scale) == bounds.hold(above, below, scale)
-
-  scaling_keeps_order(bounds.low.value() * below, above * scale, factor)
-  scaling_keeps_order(above * scale, bounds.high.value() * below, factor)
 }
 
 proof fn sums_step(
@@ -174,7 +141,7 @@ proof fn sums_step(
     common_factor_cancels(next_term, next_lost, all * ways, plants, scale)
   }
 
-  common_factor_cancels(total, short, all, ways, scale)
+  // With one more seed and one more plant, a trial is either lost as before, or lost by that seed.
   prove short_trials(seeds + 1, plants + 1, hits, misses) == short * ways + next_lost
-  prove power(ways, seeds + 1) == all * ways
+  common_factor_cancels(total, short, all, ways, scale)
 }
