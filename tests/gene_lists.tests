@@ -67,6 +67,15 @@ test "a crop with the same list accepts a plant, whatever its links, traits and 
   expect advice(progeny, "t=x") == "6 seeds at 9/20"
 }
 
+test "an offspring that was bred before a link was added stays accepted" {
+  before = Crop.compile("gene A A a\ngene B B b")
+  bred = Progeny.of(before, before.read_plant("A=A/A B=b/b"), before.read_plant("A=a/a B=B/B"))
+  kept = bred.offspring()[0].plant
+  linked = Crop.compile("gene A A a\ngene B B b\nlink A B 10%")
+  expect linked.write_plant(kept) == "A=A/a B=B/b"
+  expect Progeny.of(linked, kept, kept) succeeds
+}
+
 // Each gene's name, and then its versions.
 type GeneList = List<List<Text>>
 type GeneCount = Int where 1 <= it <= 10
