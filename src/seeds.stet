@@ -166,6 +166,12 @@ fn reaches(seeds: Int, plants: Int, hit: Fraction, confidence: Ratio) -> Bool {
   require seeds >= 0, 1 <= plants <= max_plants, 0 < confidence.numerator < confidence.denominator
   proved require hit.numerator.value() <= hit.denominator.value()
 
+  spec hits = hit.numerator.value()
+  spec all = power(hit.denominator.value(), seeds)
+  spec good = all - short_trials(seeds, plants, hits, hit.denominator.value() - hits)
+
+  claim result == (good * confidence.denominator >= confidence.numerator * all)
+
   risk = confidence.denominator - confidence.numerator
   is_shortfall_at_most(seeds, plants, hit, u64(risk), u64(confidence.denominator))
 }
