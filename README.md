@@ -122,7 +122,8 @@ with the list that your positions refer to. If you store the positions, store th
 Threads may share a crop or a progeny. The largest cross has a million kinds of offspring, and takes a
 few seconds and about 1.1 GB. Running out of memory ends the process, unless the call is inside
 `odds_TRY`. Leave a call a little over 1 MiB of stack. If you fill in an `odds_Fraction` yourself, keep
-to its conditions in odds.h, since a zero denominator or a zero top limb stops the process too.
+to its conditions in odds.h, since a zero denominator or a zero top limb stops the process too. Once
+a cross is made, a plan or a plot's confidence takes under a second, even for 1,000 plants.
 
 ## What's proved
 

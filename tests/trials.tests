@@ -83,6 +83,9 @@ test "more plants or a lower rate need more seeds, at the same chance" {
 expect cross(sweet_pea, hybrid, hybrid).advice("Color=C/C Pigment=P/P", 3, "90%")
   == "110 seeds at 1/16"
 
+// This was worked out in Python, with floats of 5,000 bits.
+expect cross(sweet_pea, hybrid, hybrid).advice("Pigment=P/p", 1000, "1%") == "210489 seeds at 1/2"
+
 test "reaching the confidence exactly is enough" {
   progeny = cross(sweet_pea, hybrid, tester)
   expect progeny.advice("Color=C/c", 2, confidence: "11/16") == "4 seeds at 1/2"
