@@ -1,7 +1,10 @@
 # Notes
 
 ## Open questions
-There are none.
+- Should three figures that only nearly agree be accepted? Measured ones seldom agree exactly: gaps of 10%
+  and 20% part their markers 26% of the time, and you may have counted 25%. The gaps keep their own
+  figures, so accepting that would ignore your 25%, against rule 6. For now it's refused, and you leave
+  out the figure that you trust least.
 
 ## Rules that must always hold
 1. The offspring's proportions are exact fractions, and they add up to one.
@@ -20,10 +23,19 @@ There are none.
 10. A plot's confidence is never overstated, and agrees with the plan: for a confidence in whole
     millionths, the planned seeds buy at least that, and one fewer buys less.
 11. Neither the plants nor the rate changes a target's chance, or whether it's impossible.
+12. The order of the link lines, and of the two genes in one, changes neither the odds nor whether a crop
+    is accepted.
 
 ## Other rules
 - There are ten genes at most, and a link is 50% at most.
 - Plants have two copies of a gene. Gaps are independent, and the same in both parents.
+- A link may skip one gene, if one of the two gaps that it spans has its own line, below 50%. The other
+  gap keeps the figure on its own line, or else is worked out exactly, however many digits that takes.
+- A skipping link that can't be followed exactly is refused at its own line, by rule 6. That's one that's
+  below the figure for one of its gaps, or that disagrees with the figures for both. If two skipping links
+  work out one gap differently, the later line is refused.
+- Skipping links are judged once every line has been read, from the top down. So a line that's wrong by
+  itself is reported first, even if it comes later.
 - An offspring that was bred before a link was added stays accepted, though its sides may be the wrong
   way round, since its text couldn't give them either. README.md has to warn of that.
 - Plants, a rate or seeds sown that are out of range are refused, even if the target is impossible.
