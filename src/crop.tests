@@ -1,3 +1,4 @@
+import big { Nat }
 import ./gene_map { Gap }
 
 test "a map has its genes in order, and neighbors are unlinked unless it says so" {
@@ -5,7 +6,7 @@ test "a map has its genes in order, and neighbors are unlinked unless it says so
     Crop.compile("\u{feff}# Peas\r\ngene A A a\r\n\ngene B + b1 b2 # three\ngene C +\nlink B A 12%")
   expect crop.genes.map(gene => gene.name) == ["A", "B", "C"]
   expect crop.genes[1].versions == ["+", "b1", "b2"]
-  expect crop.genes[1].gap() == Gap { apart: 3, out_of: 25 }
+  expect crop.genes[1].gap() == Gap { apart: Nat.from_u64(3), together: Nat.from_u64(22) }
   expect crop.genes.map(gene => gene.gap().is_linked()) == [false, true, false]
 }
 

@@ -20,14 +20,16 @@ pub spec fn whole(genes: [Gene]) -> Int {
   claim result > 0
 
   last = genes.last() else return 1
-  whole(genes[..genes.size - 1]) * last.gap().out_of
+  whole(genes[..genes.size - 1]) * last.gap().out_of()
 }
 
 pub fn gamete_denominator(genes: [Gene]) -> Nat {
   claim result.value() == whole(genes)
 
   var product = Nat.from_u64(1)
-  for gene in genes { product = product.mul(Nat.from_u64(u64(gene.gap().out_of))) }
+  for gene in genes {
+    product = product.mul(gene.gap().apart.add(gene.gap().together))
+  }
 
   product
 }
@@ -101,7 +103,7 @@ fn extend_paths(paths: [Path], gap: Gap, pairs: [Pair]) -> List<Path> {
   proved require every path in paths { path.is_possible(pairs[..pairs.size - 1]) }
 
   claim result.sum(path => path.weight.value())
-    == paths.sum(path => path.weight.value()) * gap.out_of
+    == paths.sum(path => path.weight.value()) * gap.out_of()
   claim every path in result { path.is_possible(pairs) }
   claim is_extension(result, paths, gap, pairs[pairs.size - 1])
 
@@ -109,27 +111,27 @@ fn extend_paths(paths: [Path], gap: Gap, pairs: [Pair]) -> List<Path> {
   var longer = List<Path>()
   for at, path in paths {
     invariant longer.sum(each => each.weight.value())
-      == paths[..at].sum(each => each.weight.value()) * gap.out_of
+      == paths[..at].sum(each => each.weight.value()) * gap.out_of()
     invariant every each in longer { each.is_possible(pairs) }
     invariant is_extension(longer, paths[..at], gap, pair)
 
-    longer.push(path.step(pair, path.is_on_left, gap.out_of - gap.apart))
+    longer.push(path.step(pair, path.is_on_left, gap.together))
 
     // A path of no weight would list offspring that can't occur.
-    if gap.apart > 0 { longer.push(path.step(pair, not path.is_on_left, gap.apart)) }
+    if not gap.apart.is_zero() { longer.push(path.step(pair, not path.is_on_left, gap.apart)) }
   }
 
   longer
 }
 
-fn Path.step(self, pair: Pair, is_on_left: Bool, factor: Int) -> Path {
-  require factor > 0
+fn Path.step(self, pair: Pair, is_on_left: Bool, factor: Nat) -> Path {
+  require not factor.is_zero()
 
-  claim result.weight.value() == @weight.value() * factor
+  claim result.weight.value() == @weight.value() * factor.value()
 
   Path {
     versions: @versions + [if is_on_left { pair.left } else { pair.right }],
     is_on_left,
-    weight: @weight.mul(Nat.from_u64(u64(factor))),
+    weight: @weight.mul(factor),
   }
 }

@@ -1,5 +1,6 @@
 // A crop's genes in map order, and how tightly each is linked to the one before it.
 
+import big { Nat }
 import sha256 { sha256 }
 import ./chance { Ratio }
 import ./input { check_name, refuse }
@@ -7,17 +8,20 @@ import ./input { check_name, refuse }
 // Each gene can multiply the kinds of offspring by four, so this allows about a million.
 export const max_genes = 10
 
-// Two neighbors are inherited separately `apart` times in `out_of`, which is at most half the time.
-pub data Gap { apart: Int, out_of: Int } where 0 < out_of and 0 <= apart <= out_of / 2
+// The odds that two genes are inherited apart or together. They part at most half the time.
+pub data Gap { apart: Nat, together: Nat }
+  where not together.is_zero() and apart.compare(together) <= 0
 
-const unlinked = Gap { apart: 1, out_of: 2 }
+const unlinked = Gap { apart: Nat.from_u64(1), together: Nat.from_u64(1) }
 
-pub fn Gap.is_linked(self) -> Bool { @apart < @out_of - @apart }
+pub fn Gap.is_linked(self) -> Bool { @apart.compare(@together) < 0 }
+
+pub spec fn Gap.out_of(self) -> Int { @apart.value() + @together.value() }
 
 pub data Gene { name: Text, versions: List<Text>, link: Gap? = none }
 
 // Returns the gap between this gene and the one before it.
-pub fn Gene.gap(self) -> Gap { @link else unlinked }
+pub fn Gene.gap(self) -> read Gap { @link else unlinked }
 
 // The first gene has no gene before it to be linked to.
 pub spec fn starts_unlinked(genes: [Gene]) -> Bool { genes.size == 0 or genes[0].link is none }
@@ -81,5 +85,8 @@ fn read_gap(text: Str) -> Gap {
     refuse("{text} is over 50%, which is the chance for genes that aren't linked at all")
   }
 
-  Gap { apart: chance.numerator, out_of: chance.denominator }
+  Gap {
+    apart: Nat.from_u64(u64(chance.numerator)),
+    together: Nat.from_u64(u64(chance.denominator - chance.numerator)),
+  }
 }

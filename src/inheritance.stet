@@ -12,7 +12,7 @@ import ./plant { Pair, Plant }
 // The odds that a gamete takes this gene from the same side as the gene before it, or the other.
 pub spec fn gap_weight(gene: Gene, stays: Bool) -> Int {
   link = gene.link else return 1
-  if stays { link.out_of - link.apart } else { link.apart }
+  if stays { link.together.value() } else { link.apart.value() }
 }
 
 // Every way to choose a side at each of `count` genes.

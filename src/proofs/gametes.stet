@@ -23,8 +23,8 @@ spec fn is_extension(longer: [Path], paths: [Path], gap: Gap, pair: Pair) -> Boo
 spec fn weight_across(paths: [Path], gap: Gap, pair: Pair, versions: [Int], side: Bool) -> Int {
   if versions.last() != version_on(side, pair) { return 0 }
   before = versions[..versions.size - 1]
-  weight_along(paths, before, side) * (gap.out_of - gap.apart)
-    + weight_along(paths, before, not side) * gap.apart
+  weight_along(paths, before, side) * gap.together.value()
+    + weight_along(paths, before, not side) * gap.apart.value()
 }
 
 // The weight of taking these versions of the first genes, and the last of them from this side.
