@@ -1,9 +1,12 @@
 // Compiles the description of a crop.
 
-import ./gene_map { Fingerprint, Gene, add_gene, add_link, fingerprint_of, starts_unlinked }
+import ./gene_map {
+  Fingerprint, Gene, Skip, add_gene, add_link, fingerprint_of, lie_within, starts_unlinked,
+}
 import ./input { Problem, as_text, check_is_one_line, check_name, refuse }
 import ./masking { shown_value }
 import ./plant { Plant, is_plant_of, read_plant, write_plant }
+import ./skips { follow_skips }
 import ./spellings { Spellings }
 import ./traits { Rule, Trait, add_rule, ask_only_about, check_value, give_only, read_list }
 
@@ -29,13 +32,14 @@ export fn Crop.compile(description: [u8]) -> Crop fails Problem {
     draft.read_line(text, line) catch problem { fail Problem { ..problem, line } }
   }
 
+  genes = follow_skips(draft.genes, draft.skips)
   if draft.open_trait is some(open) {
     fail Problem { message: "{open.name} has no 'otherwise' line", line: open.line }
   }
 
   if draft.first_unused is some(problem) { fail problem }
-  if draft.genes.is_empty() { refuse("the map has no genes") }
-  Crop { genes: draft.genes, fingerprint: fingerprint_of(draft.genes), traits: draft.traits }
+  if genes.is_empty() { refuse("the map has no genes") }
+  Crop { genes, fingerprint: fingerprint_of(genes), traits: draft.traits }
 }
 
 pub proof fn a_trait_shows_only_what_it_lists(crop: Crop, about: Trait, plant: Plant) {
@@ -47,6 +51,7 @@ pub proof fn a_trait_shows_only_what_it_lists(crop: Crop, about: Trait, plant: P
 // The part of a description that has been read so far.
 type Draft {
   genes: List<Gene> = [],
+  skips: List<Skip> = [],
   traits: List<Trait> = [],
   open_trait: OpenTrait? = none,
   spellings: Spellings = Spellings.new(),
@@ -59,6 +64,7 @@ type OpenTrait { name: Text, line: Int, listed: Set<Text>, rules: List<Rule> = [
 
 spec fn Draft.is_consistent(self) -> Bool {
   starts_unlinked(@genes)
+    and lie_within(@skips, @genes.size)
     and (if @open_trait is some(open) {
       ask_only_about(open.rules, @genes.size) and give_only(open.rules, open.listed)
     })
@@ -83,7 +89,7 @@ fn Draft.read_line(edit self, text: Str, line: Int) {
 
   match keyword {
     "gene" => add_gene(edit @genes, words[1..])
-    "link" => add_link(edit @genes, words[1..])
+    "link" => add_link(edit @genes, edit @skips, words[1..], line)
     "trait" => @begin_trait(words[1..], line)
     "if" => {
       edit open = @open_trait else refuse("'if' has to be inside a trait")

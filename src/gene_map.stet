@@ -16,6 +16,10 @@ const unlinked = Gap { apart: Nat.from_u64(1), together: Nat.from_u64(1) }
 
 pub fn Gap.is_linked(self) -> Bool { @apart.compare(@together) < 0 }
 
+pub fn Gap.has_odds_of(self, other: Gap) -> Bool {
+  @apart.mul(other.together).compare(other.apart.mul(@together)) == 0
+}
+
 pub spec fn Gap.out_of(self) -> Int { @apart.value() + @together.value() }
 
 pub data Gene { name: Text, versions: List<Text>, link: Gap? = none }
@@ -25,6 +29,13 @@ pub fn Gene.gap(self) -> read Gap { @link else unlinked }
 
 // The first gene has no gene before it to be linked to.
 pub spec fn starts_unlinked(genes: [Gene]) -> Bool { genes.size == 0 or genes[0].link is none }
+
+// A link between the two genes on either side of the one at `middle`.
+pub data Skip { middle: Size, gap: Gap, line: Int }
+
+pub spec fn lie_within(skips: [Skip], gene_count: Int) -> Bool {
+  every skip in skips { 0 < skip.middle < gene_count - 1 }
+}
 
 // Stands for a gene list, which is the genes' names and each gene's versions, in order. It's a hash
 // and not the list itself, since each of a cross's million offspring has one.
@@ -67,15 +78,26 @@ pub fn add_gene(edit genes: List<Gene>, words: [Str]) {
   genes.push(Gene { name, versions })
 }
 
-// Links two neighbors, from the rest of a line such as `link Color Pollen 12%`.
-pub fn add_link(edit genes: List<Gene>, words: [Str]) {
+// Links two genes, from the rest of a line such as `link Color Pollen 12%`. A link that skips a
+// gene is only set aside, since the lines for its gaps may be still to come.
+pub fn add_link(edit genes: List<Gene>, edit skips: List<Skip>, words: [Str], line: Int) {
   [first, second, chance] = words else refuse("expected 'link GENE GENE CHANCE'")
   (one, other) = (find_gene(genes, first), find_gene(genes, second))
-  if (one - other).abs() != 1 { refuse("{first} and {second} aren't neighbors") }
-
-  edit later = genes[max(one, other)]
-  if later.link is not none { refuse("{first} and {second} are already linked") }
-  later.link = read_gap(chance)
+  later = max(one, other)
+  both = "{first} and {second}"
+  match (one - other).abs() {
+    0 => refuse("{both} aren't neighbors")
+    1 => {
+      if genes[later].link is not none { refuse("{both} are already linked") }
+      genes[later].link = read_gap(chance)
+    }
+    2 => {
+      middle = later - 1
+      if skips.any(skip => skip.middle == middle) { refuse("{both} are already linked") }
+      skips.push(Skip { middle, gap: read_gap(chance), line })
+    }
+    else => refuse("{both} aren't neighbors, and a link can skip only one gene")
+  }
 }
 
 fn read_gap(text: Str) -> Gap {

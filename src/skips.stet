@@ -1,0 +1,58 @@
+// Links that skip a gene, and the gaps that are worked out from them.
+
+import ./gene_map { Gap, Gene, Skip, lie_within }
+import ./input { Problem, refuse }
+
+// Returns the map with the gaps that its skipping links give. `written` has only the gaps that have
+// their own lines.
+pub fn follow_skips(written: [Gene], skips: [Skip]) -> List<Gene> {
+  proved require lie_within(skips, written.size)
+
+  var genes = copy written
+  for skip in skips {
+    follow_skip(edit genes, written, skip) catch problem {
+      fail Problem { ..problem, line: skip.line }
+    }
+  }
+
+  genes
+}
+
+fn follow_skip(edit genes: [Gene], written: [Gene], skip: Skip) {
+  proved require genes.size == written.size, 0 < skip.middle < written.size - 1
+
+  // Each gene holds the gap before it, so these two hold the gaps that the link spans.
+  (middle, last) = (skip.middle, skip.middle + 1)
+  (known, other) = if written[middle].gap().is_linked() { (middle, last) } else { (last, middle) }
+  ends = "{written[middle - 1].name} and {written[last].name}"
+  if not written[known].gap().is_linked() {
+    refuse("one of {ends} needs its own link to {written[middle].name}, below 50%")
+  }
+
+  needed = other_gap(skip.gap, written[known].gap())
+    else refuse("{ends} can't part less often than {gap_name(written, known)} do")
+
+  if genes[other].link is none {
+    genes[other].link = needed
+  } else if not genes[other].gap().has_odds_of(needed) {
+    // Keeping either figure would silently ignore the other.
+    refuse("this link gives {gap_name(written, other)} a different chance than another link does")
+  }
+}
+
+fn gap_name(genes: [Gene], at: Int) -> Text {
+  require 0 < at < genes.size
+
+  "{genes[at - 1].name} and {genes[at].name}"
+}
+
+// Works out one of two gaps, from the odds across both and those of the other. As chances, that's
+// (across - known) / (1 - 2 * known). Returns none if it would be below zero.
+fn other_gap(across: Gap, known: Gap) -> Gap? {
+  require known.is_linked()
+
+  Gap {
+    apart: try across.apart.mul(known.together).checked_sub(across.together.mul(known.apart)),
+    together: try across.together.mul(known.together).checked_sub(across.apart.mul(known.apart)),
+  }
+}
