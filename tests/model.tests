@@ -12,8 +12,9 @@ import /odds { Progeny }
 type GeneCount = Int where 1 <= it <= 10
 type Genotype = List<(Int, Int)>
 
-// A gene, and the chance that it parts from the one before it, which may go unwritten if it's half.
-data Locus { versions: Int, apart: Int, out_of: Int, written: Text? }
+// A gene, and the chance that it parts from the one before it, which may go unwritten if it's half
+// or a skipping link gives it. `skip` is the chance that it parts from the one before that.
+data Locus { versions: Int, apart: Int, out_of: Int, written: Text?, skip: Text? = none }
 
 // Asks one gene for two versions, or for one if `other` is none.
 data Mask { gene: Int, version: Int, other: Int? }
@@ -118,7 +119,8 @@ fn Rule.gets_past(self, earlier: Rule, loci: [Locus]) -> Bool {
 
 // A model is drawn from a seed, since its plants and rules have to fit its genes.
 fn Model.draw(edit rng: Rng, genes: GeneCount) -> Model {
-  loci = List.filled_by(genes, _ => draw_locus(edit rng))
+  var loci = List.filled_by(genes, _ => draw_locus(edit rng))
+  draw_skips(edit rng, edit loci)
   Model {
     traits: List.filled_by(1 + rng.below(4), _ => draw_trait(edit rng, loci)),
     mother: draw_parent(edit rng, loci),
@@ -149,6 +151,20 @@ fn draw_locus(edit rng: Rng) -> Locus {
   }
 
   Locus { ..unlinked, apart, out_of, written }
+}
+
+// Adds a skipping link across each of some pairs of gaps, and may drop the line for one of the two.
+fn draw_skips(edit rng: Rng, edit loci: [Locus]) {
+  for at in 2 + rng.below(2)..loci.size by 2 {
+    (kept, other) = if rng.below(2) == 0 { (at - 1, at) } else { (at, at - 1) }
+    (a, b) = (loci[kept], loci[other])
+    if 2 * a.apart == a.out_of { continue }
+
+    out_of = a.out_of.checked_mul(b.out_of) else continue
+    apart = a.apart * (b.out_of - b.apart) + (a.out_of - a.apart) * b.apart
+    loci[at].skip = "{apart}/{out_of}"
+    if rng.below(3) > 0 { loci[other].written = none }
+  }
 }
 
 // Returns up to `count` different numbers that are below `limit`, in any order.
@@ -198,6 +214,7 @@ fn Model.description(self) -> Text {
   var text = ""
   for at, locus in @loci {
     text += "gene G{at} {List.filled_by(locus.versions, version => "{version}").join(" ")}\n"
+    if locus.skip is some(chance) { text += "link G{at - 2} G{at} {chance}\n" }
     if at > 0 and locus.written is some(chance) { text += "link G{at - 1} G{at} {chance}\n" }
   }
 

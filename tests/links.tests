@@ -1,0 +1,125 @@
+// Tests generated sets of link lines, which needn't agree with each other.
+
+import big { Nat }
+import random { Rng }
+import /src/crop { Crop }
+import /odds { Progeny }
+
+type GeneCount = Int where 3 <= it <= 6
+
+data Link { one: Int, other: Int, apart: Int, out_of: Int }
+
+// These often agree, as 10% and 20% give 26%, 10% and 25% give 30%, and 20% and 25% give 35%.
+const gap_percents = [0, 10, 20, 25, 50]
+const skip_percents = [10, 20, 26, 30, 35, 50]
+
+fn draw_links(edit rng: Rng, genes: GeneCount) -> List<Link> {
+  var links = List<Link>()
+  for at in 1..genes {
+    if rng.below(3) > 0 {
+      links.push(Link { one: at - 1, other: at, apart: gap_percents[rng.below(5)], out_of: 100 })
+    }
+
+    if at > 1 and rng.below(2) == 0 {
+      links.push(Link { one: at - 2, other: at, apart: skip_percents[rng.below(6)], out_of: 100 })
+    }
+  }
+
+  links
+}
+
+// Crosses a hybrid with a tester, or returns none if the crop is refused.
+fn test_cross(links: [Link], genes: GeneCount) -> Progeny? {
+  lines = List.filled_by(genes, at => "gene G{at} 0 1")
+    + links.map(link => "link G{link.one} G{link.other} {link.apart}/{link.out_of}")
+  crop = Crop.compile(lines.join("\n")) catch _ { return none }
+  hybrid = crop.read_plant(List.filled_by(genes, at => "G{at}=0/1").join(" "))
+  tester = crop.read_plant(List.filled_by(genes, at => "G{at}=1/1").join(" "))
+  Progeny.of(crop, hybrid, tester)
+}
+
+fn Progeny.parts_as_often_as(self, link: Link) -> Bool {
+  var parted = Nat.zero()
+  for kind in @offspring() {
+    if kind.plant.pairs[link.one] != kind.plant.pairs[link.other] {
+      parted = parted.add(kind.chance.numerator)
+    }
+  }
+
+  parted.mul(Nat.from_u64(u64(link.out_of)))
+    == @offspring()[0].chance.denominator.mul(Nat.from_u64(u64(link.apart)))
+}
+
+test "the offspring part every link's genes just as often as it says" (
+  seed: u64,
+  genes: GeneCount,
+) {
+  var rng = random.new(seed)
+  var links = draw_links(edit rng, genes)
+  if each(false, true) {
+    // Each figure barely changes, but takes nearly all of its 63 bits.
+    for edit link in links {
+      link.apart *= Int.max_value() / 101
+      link.out_of = Int.max_value() - rng.below(1000)
+    }
+  }
+
+  progeny = test_cross(links, genes) else return
+  for link in links { expect progeny.parts_as_often_as(link) }
+}
+
+fn outcome(links: [Link], genes: GeneCount) -> List<Text>? {
+  progeny = try test_cross(links, genes)
+  progeny.offspring().map(kind => "{kind.plant.pairs} {kind.chance.text()}")
+}
+
+test "the order of the links, and of their genes, changes nothing" (seed: u64, genes: GeneCount) {
+  var rng = random.new(seed)
+  var links = draw_links(edit rng, genes)
+  expected = outcome(links, genes)
+  for _ in 0..4 {
+    rng.shuffle(edit links)
+    for edit link in links {
+      if rng.below(2) == 0 { swap(edit link.one, edit link.other) }
+    }
+
+    expect outcome(links, genes) == expected
+  }
+}
+
+// Any gap that those percentages can give is a whole number of these parts.
+const parts = 1200
+
+fn figure(links: [Link], one: Int, other: Int) -> Int? {
+  link = try links.first_where(link => link.one == one and link.other == other)
+  link.apart * parts / link.out_of
+}
+
+// A plain model, which works nothing out. It tries every figure for each gap that has no line.
+fn can_be_followed(links: [Link], genes: GeneCount) -> Bool {
+  // These are the figures that the gap before this one can have.
+  var earlier: List<Int> = [0]
+  for at in 1..genes {
+    own = figure(links, at - 1, at)
+    var figures =
+      List.filled_by(parts / 2 + 1, gap => Int(gap)).filter(gap => gap == (own else gap))
+    if figure(links, at - 2, at) is some(across) {
+      lines = [figure(links, at - 2, at - 1), own]
+      if not lines.any(line => line is some(gap) and gap < parts / 2) { return false }
+      figures.retain(b => earlier.any(a => a * (parts - b) + (parts - a) * b == across * parts))
+    }
+
+    if figures.is_empty() { return false }
+    earlier = figures
+  }
+
+  true
+}
+
+test "a crop is accepted exactly when its links can be followed" (seed: u64, genes: GeneCount) {
+  var rng = random.new(seed)
+  for _ in 0..5 {
+    links = draw_links(edit rng, genes)
+    expect (test_cross(links, genes) is not none) == can_be_followed(links, genes)
+  }
+}
