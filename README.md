@@ -67,7 +67,8 @@ usage and exit 2. In C, once the cross is made, the same trial is:
 - List up to 10 genes, in map order, each before any line that names it.
 - A version can't be named `gene`, `link` or `trait`, so a line that runs on after a gene's is refused.
 - A comment begins with `#`, at the start of a line or after a space.
-- A link is from 0 to 50%, written as `12%`, `0.12` or `3/25`. Neighbors with none are unlinked (50%).
+- A link is from 0 to 50%, written as `12%`, `0.12` or `3/25`. Two genes can have only one. Neighbors
+  with none are unlinked (50%), unless a link that skips a gene gives their gap, as below.
 - A trait's first rule that applies decides, which is how one gene masks another: above, `c/c` is white
   whatever Pigment is. Every trait ends with `otherwise`.
 - A rule is refused if one earlier rule always masks it, but not if several do between them. After
@@ -78,6 +79,23 @@ usage and exit 2. In C, once the cross is made, the same trial is:
   of the odds of `white`.
 - A rule may ask about several genes, as in `if Color=C/_ Pigment=p/p then red`. `_` is any version,
   and `C/c` means the same as `c/C` here.
+
+A **link may skip one gene.** Say that you know how often the markers on each side of a gene part, and
+have the gene's figure for only one of them:
+
+    gene A A a
+    gene B B b
+    gene C C c
+    link A B 10%
+    link A C 26%   # so B and C part 20% of the time
+
+A and C part when exactly one of the two gaps does, and 10% × 80% + 90% × 20% is 26%.
+
+- One of the two gaps needs its own line, below 50%, before or after. One that's only worked out doesn't
+  count. If the other gap has no line, it's worked out exactly.
+- You may give all three figures, but **they have to agree exactly,** and so do two skipping links that
+  work out the same gap. Otherwise a skipping link is refused, as it is if it's below one of its gaps.
+  If your measurements disagree, leave out the one that you trust least.
 
 A **plant** gives every gene, as in `Color=C/c Pigment=P/p Pollen=L/l`. For linked genes the sides do
 matter: this plant has P and L on one chromosome, and one with `Pollen=l/L` breeds differently.
@@ -120,7 +138,7 @@ with the list that your positions refer to. If you store the positions, store th
     odds_Plant plant = {.pairs = {pairs, 3, 0}, .fingerprint = other_plant.fingerprint};
 
 Threads may share a crop or a progeny. The largest cross has a million kinds of offspring, and takes a
-few seconds and about 1.1 GB. Running out of memory ends the process, unless the call is inside
+few seconds and up to 1.9 GB. Running out of memory ends the process, unless the call is inside
 `odds_TRY`. Leave a call a little over 1 MiB of stack. If you fill in an `odds_Fraction` yourself, keep
 to its conditions in odds.h, since a zero denominator or a zero top limb stops the process too. Once
 a cross is made, a plan or a plot's confidence takes under a second, even for 1,000 plants.

@@ -62,6 +62,13 @@ refuses "trial: flower has no value named 'blue'" $peas "$hybrid" "$hybrid" flow
 refuses "trial: the confidence has to be above 0 and below 1" $peas "$hybrid" "$hybrid" flower=red 95
 refuses "trial: write the confidence as 95%, 0.95 or 19/20" $peas "$hybrid" "$hybrid" flower=red high
 
+printf 'gene A A a\ngene B B b\ngene C C c\nlink A C 26%%\n' > "$scratch/markers"
+set -- "$scratch/markers" 'A=A/a B=B/b C=C/c' 'A=a/a B=b/b C=c/c' 'A=a/a B=B/b C=c/c' 95%
+refuses "$scratch/markers: line 4: one of A and C needs its own link to B, below 50%" "$@"
+echo 'link A B 10%' >> "$scratch/markers"
+"$predict" "$@" > "$scratch/out"
+test "$(tail -n 1 "$scratch/out")" = 'Seeds needed: 299'
+
 # The options go in any order, and change only the end of what's printed.
 sed '$d' "$scratch/expected" > "$scratch/sized"
 printf 'Seeds needed: 379\nConfidence with 200 seeds: 52.5511%%\n' >> "$scratch/sized"
