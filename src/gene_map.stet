@@ -16,10 +16,6 @@ const unlinked = Gap { apart: Nat.from_u64(1), together: Nat.from_u64(1) }
 
 pub fn Gap.is_linked(self) -> Bool { @apart.compare(@together) < 0 }
 
-pub fn Gap.has_odds_of(self, other: Gap) -> Bool {
-  @apart.mul(other.together).compare(other.apart.mul(@together)) == 0
-}
-
 pub spec fn Gap.out_of(self) -> Int { @apart.value() + @together.value() }
 
 pub data Gene { name: Text, versions: List<Text>, link: Gap? = none }

@@ -1,5 +1,6 @@
 // Links that skip a gene, and the gaps that are worked out from them.
 
+import big { Nat }
 import ./gene_map { Gap, Gene, Skip, lie_within }
 import ./input { Problem, refuse }
 
@@ -34,7 +35,7 @@ fn follow_skip(edit genes: [Gene], written: [Gene], skip: Skip) {
 
   if genes[other].link is none {
     genes[other].link = needed
-  } else if not genes[other].gap().has_odds_of(needed) {
+  } else if not have_same_odds(genes[other].gap(), needed) {
     // Keeping either figure would silently ignore the other.
     refuse("this link gives {gap_name(written, other)} a different chance than another link does")
   }
@@ -51,8 +52,29 @@ fn gap_name(genes: [Gene], at: Int) -> Text {
 fn other_gap(across: Gap, known: Gap) -> Gap? {
   require known.is_linked()
 
-  Gap {
-    apart: try across.apart.mul(known.together).checked_sub(across.together.mul(known.apart)),
-    together: try across.together.mul(known.together).checked_sub(across.apart.mul(known.apart)),
+  apart = times(across.apart, known.together).checked_sub(times(across.together, known.apart))
+  together = times(across.together, known.together).checked_sub(times(across.apart, known.apart))
+  Gap { apart: try apart, together: try together }
+}
+
+fn have_same_odds(one: Gap, other: Gap) -> Bool {
+  times(one.apart, other.together).compare(times(other.apart, one.together)) == 0
+}
+
+// `Nat.mul` is recursive, so with it, compiling a crop couldn't be proved never to run out of
+// stack.
+fn times(number: Nat, factor: Nat) -> Nat {
+  claim result.value() == number.value() * factor.value()
+
+  var product = Nat.zero(), doubled = copy number, halved = copy factor
+  while not halved.is_zero() {
+    invariant product.value() + doubled.value() * halved.value() == number.value() * factor.value()
+    decreases halved.value()
+
+    if halved.is_odd() { product = product.add(doubled) }
+    doubled = doubled.add(doubled)
+    halved = halved.shr(1)
   }
+
+  product
 }
