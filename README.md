@@ -175,12 +175,22 @@ and `sha256` as given.
 - Compiling a crop, reading or writing a plant, reading a chance and listing the phenotypes always end
   and never panic, given enough memory. A cross always ends.
 
+These start from the link lines once they've been read, and use a [statement](src/linkage.stet) of their own:
+
+- Skipping links are accepted exactly when each spans a gap with its own line below 50%, and there are
+  figures for the other gaps that fit them all.
+- The chance that exactly one of a skipping link's two gaps parts is then just what its line says. A gap
+  with its own line keeps that figure, and nothing else in the map changes.
+- The order of the skipping links changes neither the gaps nor whether they're accepted.
+
 ## What's only tested
 
 - That the text of a crop, a plant or a chance is read as it's meant, which texts and targets are
   refused, and how a plant is written. Whole crosses, from text to plan, are compared with textbook
   ratios, and with a plain model on maps of up to ten genes and four traits. Names that look the same,
   odd line breaks and comments have tests of their own.
+- That the order of a link's two genes changes nothing, and nor does where a gap's own line comes.
+- That the offspring, added up, part a skipping link's genes as often as its line says.
 - That listing a trait's values changes no odds.
 - That a fingerprint changes with any edit to the gene list, and with nothing else. That also relies on
   SHA-256, for which no two texts with the same hash are known.

@@ -1,16 +1,36 @@
 // Links that skip a gene, and the gaps that are worked out from them.
 
+part proofs/skips
+
 import big { Nat }
 import ./gene_map { Gap, Gene, Skip, lie_within }
+import ./inheritance { gap_weight }
 import ./input { Problem, refuse }
+import ./linkage {
+  add_up_to, has_a_written_gap, has_same_gap, have_same_gaps, is_below_half, is_followed,
+  is_map_for, keeps_what_is_written,
+}
 
 // Returns the map with the gaps that its skipping links give. `written` has only the gaps that have
 // their own lines.
 pub fn follow_skips(written: [Gene], skips: [Skip]) -> List<Gene> {
   proved require lie_within(skips, written.size)
 
+  claim if succeeds { is_map_for(result, written, skips) }
+  claim every map: List<Gene> {
+    if is_map_for(map, written, skips) { succeeds and have_same_gaps(result, map) }
+  }
+
+  claim if skips.size == 0 { succeeds and identical(result, written) }
+
   var genes = copy written
-  for skip in skips {
+  for at, skip in skips {
+    invariant is_map_for(genes, written, skips[..at])
+    invariant every done in skips[..at] { is_settled(done, genes) }
+    invariant every map: List<Gene> {
+      if is_map_for(map, written, skips) { is_part_of(genes, map) }
+    }
+
     follow_skip(edit genes, written, skip) catch problem {
       fail Problem { ..problem, line: skip.line }
     }
@@ -20,7 +40,21 @@ pub fn follow_skips(written: [Gene], skips: [Skip]) -> List<Gene> {
 }
 
 fn follow_skip(edit genes: [Gene], written: [Gene], skip: Skip) {
-  proved require genes.size == written.size, 0 < skip.middle < written.size - 1
+  proved require keeps_own_lines(genes, written), 0 < skip.middle < written.size - 1
+
+  claim keeps_what_is_written(genes, old genes, [skip])
+  claim if succeeds {
+    has_a_written_gap(skip, written) and is_followed(skip, genes) and is_settled(skip, genes)
+  }
+
+  claim every map: List<Gene> {
+    if has_a_written_gap(skip, written)
+        and keeps_own_lines(map, written)
+        and is_followed(skip, map)
+        and is_part_of(old genes, map) {
+      succeeds and is_part_of(genes, map)
+    }
+  }
 
   // Each gene holds the gap before it, so these two hold the gaps that the link spans.
   (middle, last) = (skip.middle, skip.middle + 1)
@@ -30,12 +64,17 @@ fn follow_skip(edit genes: [Gene], written: [Gene], skip: Skip) {
     refuse("one of {ends} needs its own link to {written[middle].name}, below 50%")
   }
 
+  proof only_one_gap_fits(skip, written[known])
+  proof equal_gaps_fit_alike(genes[other], skip.gap, written[known].gap())
   needed = other_gap(skip.gap, written[known].gap())
     else refuse("{ends} can't part less often than {gap_name(written, known)} do")
 
   if genes[other].link is none {
     genes[other].link = needed
+    proof equal_gaps_fit_alike(genes[other], skip.gap, written[known].gap())
   } else if not have_same_odds(genes[other].gap(), needed) {
+    prove not is_other_gap(genes[other], skip.gap, written[known].gap())
+
     // Keeping either figure would silently ignore the other.
     refuse("this link gives {gap_name(written, other)} a different chance than another link does")
   }
@@ -51,6 +90,12 @@ fn gap_name(genes: [Gene], at: Int) -> Text {
 // (across - known) / (1 - 2 * known). Returns none if it would be below zero.
 fn other_gap(across: Gap, known: Gap) -> Gap? {
   require known.is_linked()
+
+  claim every gene: Gene {
+    is_other_gap(gene, across, known) == (result is some(gap) and has_odds(gene, gap))
+  } by {
+    unfold is_other_gap(gene, across, known)
+  }
 
   apart = times(across.apart, known.together).checked_sub(times(across.together, known.apart))
   together = times(across.together, known.together).checked_sub(times(across.apart, known.apart))
