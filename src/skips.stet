@@ -25,6 +25,7 @@ pub fn follow_skips(written: [Gene], skips: [Skip]) -> List<Gene> {
 
   var genes = copy written
   for at, skip in skips {
+    // The links so far stay followed, since a gap never changes once it has a figure.
     invariant is_map_for(genes, written, skips[..at])
     invariant every done in skips[..at] { is_settled(done, genes) }
     invariant every map: List<Gene> {

@@ -44,8 +44,6 @@ proof fn only_one_gap_fits(skip: Skip, known: Gene) {
     add_up_to(known, other, skip) == is_other_gap(other, skip.gap, known.gap())
       and add_up_to(other, known, skip) == is_other_gap(other, skip.gap, known.gap())
   } by {
-    unfold add_up_to(known, other, skip)
-    unfold add_up_to(other, known, skip)
     unfold is_other_gap(other, skip.gap, known.gap())
   }
 }
@@ -58,9 +56,6 @@ proof fn equal_gaps_fit_alike(gene: Gene, across: Gap, known: Gap) {
       has_same_gap(gene, other) == is_other_gap(gene, across, known)
     }
   } by {
-    unfold has_same_gap(gene, other)
-    unfold is_other_gap(gene, across, known)
-    unfold is_other_gap(other, across, known)
     prove other_together(across, known) > 0 and gap_weight(other, true) > 0
   }
 }
