@@ -145,22 +145,22 @@ a cross is made, a plan or a plot's confidence takes under a second, even for 1,
 
 ## What's proved
 
-These hold for every call that returns. They start from the compiled crop and the two plants, and judge
-the code by a separate, plain statement of what [links](src/inheritance.stet),
-[rules](src/masking.stet) and [too few plants](src/shortfall.stet) mean. They take Stet's `big`, `unicode`
-and `sha256` as given.
+These hold for every call that returns. They start from the compiled crop and the two plants. **That those
+match the text you wrote is only tested.** The proofs judge the code by a separate, plain statement of what
+[gaps](src/inheritance.stet), [skipping links](src/linkage.stet), [rules](src/masking.stet) and
+[too few plants](src/shortfall.stet) mean. They take Stet's `big`, `unicode` and `sha256` as given.
 
 - The offspring's chances are each above zero, and add up to exactly one. So do the phenotypes'.
 - Swapping the parents changes nothing.
 - At every gene, each offspring has one version from each parent, and so none that neither has.
 - Every kind of offspring that the parents can have is listed once, however rare, with exactly the
-  chance that the links give it.
+  chance that the compiled crop's gaps give it.
 - A trait's value is that of its first rule that applies, or else its `otherwise`. Every combination
   that a seed can show is listed once, with the chance that a seed shows it.
-- A trait that lists its values never shows any other. Reading the list is only tested.
+- A trait that lists its values never shows any other.
 - A plan says `impossible` exactly when no seed of those parents can meet every word of the target,
-  whether about a trait or a gene. Otherwise it has the chance that a seed does. Neither the plants nor
-  the rate changes either answer.
+  whether about a trait or a gene. Otherwise it has the chance that a seed does. Neither answer depends on
+  how many plants you need, or on the germination rate.
 - The seed count is the fewest that give your plants with your confidence, at your germination rate, with
   no rounding error. A plan says `too_rare` exactly when 2^63 - 1 seeds aren't enough.
 - A plot's confidence is its exact chance of enough plants, rounded down to the millionth. It's 100% only
@@ -170,15 +170,16 @@ and `sha256` as given.
 - Every plant that's read or bred has the fingerprint of its crop's gene list. A crop crosses or writes
   a plant exactly when it has that crop's fingerprint, two of its versions of each gene, and no other
   genes. That the fingerprint tells lists apart is only tested.
-- A plan or a plot is refused exactly when its target is, or when the plants, the rate, the plan's
-  confidence or the plot's seeds are out of range.
+- A plan or a plot is refused if the number of plants, the rate, the plan's confidence or the plot's seeds
+  are out of range. Otherwise it's refused only for its target. Which targets are refused is only tested.
 - Compiling a crop, reading or writing a plant, reading a chance and listing the phenotypes always end
   and never panic, given enough memory. A cross always ends.
 
-These start from the link lines once they've been read, and use a [statement](src/linkage.stet) of their own:
+The step that works gaps out from skipping links is proved too. **That it's given your link lines, and that
+the compiled crop uses its answer, is only tested.** In that step:
 
-- Skipping links are accepted exactly when each spans a gap with its own line below 50%, and there are
-  figures for the other gaps that fit them all.
+- Skipping links are accepted exactly when each spans a gap with its own line below 50%, and the gaps with
+  no line can be given figures from 0 to 50% that make every line exactly true.
 - The chance that exactly one of a skipping link's two gaps parts is then just what its line says. A gap
   with its own line keeps that figure, and nothing else in the map changes.
 - The order of the skipping links changes neither the gaps nor whether they're accepted.
@@ -189,7 +190,9 @@ These start from the link lines once they've been read, and use a [statement](sr
   refused, and how a plant is written. Whole crosses, from text to plan, are compared with textbook
   ratios, and with a plain model on maps of up to ten genes and four traits. Names that look the same,
   odd line breaks and comments have tests of their own.
-- That the order of a link's two genes changes nothing, and nor does where a gap's own line comes.
+- That the order of the link lines, and of the two genes in one, changes neither the odds nor whether a
+  crop is accepted.
+- That a link is refused if it skips several genes, names one twice, or is a second for the same two.
 - That the offspring, added up, part a skipping link's genes as often as its line says.
 - That listing a trait's values changes no odds.
 - That a fingerprint changes with any edit to the gene list, and with nothing else. That also relies on
