@@ -68,3 +68,50 @@ Lines of a crop are separated by semicolons here, and the confidence is 95%. The
 
 Two limits that you've already accepted behave as README.md says. In a trait with no list, a typo takes some
 of a value's odds, and so does `white` with a Cyrillic "е". A value that several rules mask is "impossible".
+
+## 2027-01-08, at 3ec7d41
+
+This looked where the review above didn't. It found one minor bug, and no crash. The code hasn't changed, so
+that review's bugs and questions still stand.
+
+### What was tried
+- 1,500 pedigrees of five generations, against a Python model that keeps each parent's own chromosomes.
+  Offspring were crossed directly, or read back from text after the versions were reordered and the same
+  gaps rewritten as skipping links. All 7,500 crosses agreed.
+- 6,000 generated crops with no skipping link, in the library as it was before that ticket (82cfc91), in
+  today's build and in `stet release`. All three gave the same answers and refusals.
+- The text and the double of 198,000 fractions of up to 2,560 bits, including doubles that are subnormal
+  or halfway between two. All agreed with Python.
+- Running out of memory inside `odds_TRY`: at each of a whole trial's 5,300 allocations, under a heap's
+  limit, and in the largest cross. Each call stopped cleanly. Also threads with small stacks, each rounding
+  mode, a C++ caller, and 100,000 trials in one process, whose memory didn't grow.
+- 2,000 plans and plots on ten-gene crosses with few rules, at the extremes of links, rates, confidences,
+  plants and seeds. The slowest took 0.5 s. The small caller printed a million kinds in 3 to 9 s.
+- The sample crop cut at every byte, given twice and in UTF-16, a full disk, and Unicode's format and blank
+  characters at the end of a value.
+
+### Bugs
+Lines of a crop are separated by semicolons here, and the confidence is 95%.
+
+1. **Minor: a blank character can still make one value into two.** Take `gene C C c; gene P P p;
+   trait flower; if C=c/c then white; if P=p/p then white; otherwise purple`, and put U+2800, the Braille
+   blank, straight after the second `white`. Self `C=C/c P=P/p` for `flower=white`. The crop should be
+   refused at line 5, as it is with U+200B, since NOTES.md refuses two words that "differ only by an
+   invisible character". It's accepted, and gives 1/4 and 11 seeds, where the crop as it looks gives 7/16
+   and 6. The phenotypes show `flower=white` twice. U+FFF9 does the same. Listing the trait's values
+   catches it.
+
+### For the owner to decide
+1. **Should a target be able to ask for the sides of linked genes?** You asked that sides not matter, and
+   README.md says so. But an offspring's own text is accepted as a target, and then plans for both of its
+   arrangements. Self the sample's hybrid, `Color=C/c Pigment=P/p Pollen=L/l`. The offspring include
+   `Color=C/C Pigment=P/p Pollen=l/L` at 9/5000, which takes 1,663 seeds. That text as the target gives
+   493/5000 and 29 seeds, which have a 5% chance of giving that plant.
+2. **Should a word that only looks like another be refused in more cases?** These two are close to limits
+   that you've accepted, but can't be found by reading the crop.
+   - Text from a PDF may have one character for "fl" (U+FB02). In bug 1's crop, write `flat` for both
+     `white`s, the first with that character. `flower=flat` gives 3/16 and 15 seeds, where 7/16 and 6 are
+     right. Listing the values catches it.
+   - `gene Color C c; gene Pollen L l link Color Pollen 1%` is accepted if U+200B or a byte order mark comes
+     just before `link`. The link is lost, as in the last review's third question: 47 seeds, where 11 are
+     right.
