@@ -1,5 +1,6 @@
 // Tests that a crop means what its reader sees, or else is refused.
 
+import random { Rng }
 import unicode
 import /src/crop { Crop }
 import /src/input { Problem }
@@ -30,11 +31,16 @@ fn chars_with(property: Str) -> List<Char> {
   found
 }
 
+// Each kind of invisible character has its own list, since one kind has thousands.
+fn invisible_kinds() -> List<List<Char>> {
+  [chars_with("Default_Ignorable_Code_Point"), chars_with("Cf"), ['\u{2800}']]
+}
+
 // The separators of words are left out, since they aren't part of the name beside them.
 fn unseen_chars() -> List<Char> {
-  ["White_Space", "Cc", "Default_Ignorable_Code_Point"]
-    .flat_map(property => chars_with(property))
-    .filter(c => c is not ' ' | '\t' | '\n' | '\r' | '\u{c}')
+  (chars_with("White_Space") + chars_with("Cc") + invisible_kinds().flat_map(kind => kind)).filter(
+    c => c is not ' ' | '\t' | '\n' | '\r' | '\u{c}'
+  )
 }
 
 test "a character that can't be seen never makes one name into two" {
@@ -43,6 +49,36 @@ test "a character that can't be seen never makes one name into two" {
     for disguised in ["{c}red", "r{c}ed", "red{c}"] {
       expect Crop.compile(with_names(description, "red", disguised)) fails Problem { .. }
       expect Crop.compile(with_names(description, disguised, "red")) fails Problem { .. }
+    }
+  }
+}
+
+fn with_invisible_chars(name: Str, edit rng: Rng) -> Text {
+  kinds = invisible_kinds()
+  var chars = name.char_list()
+  for _ in 0..rng.below(4) {
+    kind = kinds[rng.below(kinds.size)]
+    chars.insert(rng.below(chars.size + 1), kind[rng.below(kind.size)])
+  }
+
+  chars.map(c => "{c}").join("")
+}
+
+test "two names are refused exactly when only invisible characters tell them apart" (seed: u64) {
+  var rng = random.new(seed)
+  description = places_for_two_names[rng.below(places_for_two_names.size)]
+
+  // The last two end with a Braille dot and the sign that follows U+FFFB, which can both be seen.
+  names = ["red", "re", "gru\u{308}n", "red\u{2801}", "red\u{fffc}"]
+  for name in names {
+    for other_name in names {
+      one = with_invisible_chars(name, edit rng)
+      other = with_invisible_chars(other_name, edit rng)
+      if name != other_name {
+        expect Crop.compile(with_names(description, one, other)) succeeds
+      } else if one != other {
+        expect Crop.compile(with_names(description, one, other)) fails Problem { .. }
+      }
     }
   }
 }
