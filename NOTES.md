@@ -25,6 +25,8 @@
 11. Neither the plants nor the rate changes a target's chance, or whether it's impossible.
 12. The order of the link lines, and of the two genes in one, changes neither the odds nor whether a crop
     is accepted.
+13. A crop is refused if two of its words differ only by invisible characters. Those are Unicode's
+    default-ignorable and format (Cf) characters, and U+2800, the Braille blank.
 
 ## Other rules
 - There are ten genes at most, and a link is 50% at most.
@@ -56,8 +58,7 @@
   What can't occur isn't listed. A crop with no traits has one phenotype, whose text is empty.
 - Text is UTF-8. Names are case-sensitive, can't be `_`, and can't contain `=`, `/`, `#`, a control
   character or any kind of space.
-- A crop is refused if two of its words differ only by an invisible character, or by whether an accent
-  is part of its letter. A plant or a target has to spell a name just as the crop does.
+- A plant or a target has to spell a name just as the crop does.
 - A crop's lines end with LF or CR LF. Any other line break between two pieces of text is refused, even
   in a comment.
 - A written chance has at most 18 decimal places, or 16 as a percentage, and no sign or exponent. Each

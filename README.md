@@ -77,6 +77,10 @@ usage and exit 2. In C, once the cross is made, the same trial is:
 - A trait may list its values after its name, in any order. Its lines then have to give each of those,
   and no other. **In a trait with no list, a typo isn't caught:** `whte` is a new value, and takes some
   of the odds of `white`.
+- A crop is refused if two of its words differ only by invisible characters, or by whether an accent is
+  part of its letter. The invisible ones are Unicode's default-ignorable and format (Cf) characters, and
+  U+2800, the Braille blank. **Other look-alikes aren't caught in a trait with no list,** such as a
+  Cyrillic letter or a joined "fl".
 - A rule may ask about several genes, as in `if Color=C/_ Pigment=p/p then red`. `_` is any version,
   and `C/c` means the same as `c/C` here.
 

@@ -23,8 +23,13 @@ pub fn Spellings.add(edit self, word: Str, line: Int) {
 fn look_of(word: Str) -> Text {
   var seen = ""
   for c in word.chars {
-    if not unicode.is_default_ignorable(c) { seen.push_char(c) }
+    if not is_invisible(c) { seen.push_char(c) }
   }
 
   unicode.nfc(seen)
+}
+
+// U+2800 is the Braille blank, which Unicode counts as a symbol.
+fn is_invisible(c: Char) -> Bool {
+  unicode.is_default_ignorable(c) or unicode.category(c) is :format or c == '\u{2800}'
 }

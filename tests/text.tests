@@ -74,10 +74,13 @@ test "two names are refused exactly when only invisible characters tell them apa
     for other_name in names {
       one = with_invisible_chars(name, edit rng)
       other = with_invisible_chars(other_name, edit rng)
-      if name != other_name {
-        expect Crop.compile(with_names(description, one, other)) succeeds
-      } else if one != other {
+      if one == other { continue }
+
+      // No name can have a control character, and those that turn text around count.
+      if name == other_name or (one + other).chars.any(c => c.is_unsafe_to_print()) {
         expect Crop.compile(with_names(description, one, other)) fails Problem { .. }
+      } else {
+        expect Crop.compile(with_names(description, one, other)) succeeds
       }
     }
   }
