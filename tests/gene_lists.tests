@@ -76,6 +76,21 @@ test "an offspring that was bred before a link was added stays accepted" {
   expect Progeny.of(linked, kept, kept) succeeds
 }
 
+test "an offspring that was kept across a lowered or a skipping link has to be bred again" {
+  genes = "gene A A a\ngene B B b\ngene C C c\nlink A B 10%"
+  (link, edited) = each(("link B C 50%", "link B C 20%"), ("", "link A C 26%"))
+  (before, after) = (Crop.compile("{genes}\n{link}"), Crop.compile("{genes}\n{edited}"))
+  (mother, father) =
+    (before.read_plant("A=A/A B=B/B C=c/c"), before.read_plant("A=a/a B=b/b C=C/C"))
+  kept = Progeny.of(before, mother, father).offspring()[0].plant
+  bred_again = Progeny.of(after, mother, father).offspring()[0].plant
+  tester = after.read_plant("A=a/a B=b/b C=c/c")
+  expect advice(Progeny.of(after, bred_again, tester), "B=b/b C=c/c") == "29 seeds at 1/10"
+
+  // README.md warns of this.
+  expect advice(Progeny.of(after, kept, tester), "B=b/b C=c/c") == "6 seeds at 2/5"
+}
+
 // Each gene's name, and then its versions.
 type GeneList = List<List<Text>>
 type GeneCount = Int where 1 <= it <= 10

@@ -3,6 +3,7 @@
 import big { Nat }
 import random { Rng }
 import /src/crop { Crop }
+import /src/plant { Plant }
 import /odds { Progeny }
 
 type GeneCount = Int where 3 <= it <= 6
@@ -28,11 +29,15 @@ fn draw_links(edit rng: Rng, genes: GeneCount) -> List<Link> {
   links
 }
 
-// Crosses a hybrid with a tester, or returns none if the crop is refused.
-fn test_cross(links: [Link], genes: GeneCount) -> Progeny? {
+fn describe(links: [Link], genes: GeneCount) -> Text {
   lines = List.filled_by(genes, at => "gene G{at} 0 1")
     + links.map(link => "link G{link.one} G{link.other} {link.apart}/{link.out_of}")
-  crop = Crop.compile(lines.join("\n")) catch _ { return none }
+  lines.join("\n")
+}
+
+// Crosses a hybrid with a tester, or returns none if the crop is refused.
+fn test_cross(links: [Link], genes: GeneCount) -> Progeny? {
+  crop = Crop.compile(describe(links, genes)) catch _ { return none }
   hybrid = crop.read_plant(List.filled_by(genes, at => "G{at}=0/1").join(" "))
   tester = crop.read_plant(List.filled_by(genes, at => "G{at}=1/1").join(" "))
   Progeny.of(crop, hybrid, tester)
@@ -84,6 +89,38 @@ test "the order of the links, and of their genes, changes nothing" (seed: u64, g
     }
 
     expect outcome(links, genes) == expected
+  }
+}
+
+fn draw_crop(edit rng: Rng, genes: GeneCount) -> Crop {
+  loop {
+    return Crop.compile(describe(draw_links(edit rng, genes), genes)) catch _ { continue }
+  }
+}
+
+fn draw_true_breeder(edit rng: Rng, crop: Crop) -> Plant {
+  words = crop.genes.map(gene => "{gene.name}={["0/0", "1/1"][rng.below(2)]}")
+  crop.read_plant(words.join(" "))
+}
+
+test "a kept offspring breeds rightly after any edit that links no unlinked genes" (
+  seed: u64,
+  genes: GeneCount,
+) {
+  var rng = random.new(seed)
+  before = draw_crop(edit rng, genes)
+  (mother, father) = (draw_true_breeder(edit rng, before), draw_true_breeder(edit rng, before))
+  kept = Progeny.of(before, mother, father).offspring()[0].plant
+  for _ in 0..5 {
+    after = draw_crop(edit rng, genes)
+    bred_again = Progeny.of(after, mother, father).offspring()[0].plant
+    from_kept = Progeny.of(after, kept, mother)
+    is_warned_of = any at, gene in after.genes {
+      gene.gap().is_linked() and not before.genes[at].gap().is_linked()
+    }
+
+    expect is_warned_of
+      or from_kept.offspring() == Progeny.of(after, bred_again, mother).offspring()
   }
 }
 
