@@ -38,8 +38,9 @@
   work out one gap differently, the later line is refused.
 - Skipping links are judged once every line has been read, from the top down. So a line that's wrong by
   itself is reported first, even if it comes later.
-- An offspring that was bred before a link was added stays accepted, though its sides may be the wrong
-  way round, since its text couldn't give them either. README.md has to warn of that.
+- An offspring stays accepted after any edit that links two genes that were unlinked, such as a link that's
+  added, one that's lowered from 50%, or one that skips a gene. Its sides may be the wrong way round, but
+  its text couldn't give them either. README.md has to warn of every such edit.
 - Plants, a rate or seeds sown that are out of range are refused, even if the target is impossible.
 - The small caller's counts are plain digits, with no sign. A word that begins with `--` is never an
   option's value, so `--plants --sown` gives the usage.

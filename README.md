@@ -131,8 +131,12 @@ crop has no genes or isn't UTF-8. Free that with `odds_drop_Problem`.
 **A plant belongs to the gene list that it was read or bred with:** the genes' names and each gene's
 versions, in order. Any crop with that list accepts it, whatever its links, traits, spacing and comments,
 and even after the first crop is freed. Any other crop refuses to cross or write it. So keep a pedigree's
-plants as text too, and read them again after you edit a `gene` line. If you add a link, breed any
-offspring that you kept again, since a cross doesn't keep the sides of genes that it takes to be unlinked.
+plants as text too, and read them again after you edit a `gene` line.
+
+**After any edit that links two genes that were unlinked, breed the offspring that you kept again.** That
+includes adding a link, lowering one from 50%, and adding or lowering one that skips a gene. A cross doesn't
+keep the sides of genes that it takes to be unlinked, and nor does its offspring's text. Such a plant is
+still accepted, but its sides may be the wrong way round, and then so are its odds.
 
 An `odds_Plant` has the list's `fingerprint`, which is a SHA-256 hash, and its versions' positions in the
 list, counting from 0. To fill one in yourself, copy the fingerprint of any plant that was read or bred
