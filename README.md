@@ -66,6 +66,8 @@ usage and exit 2. In C, once the cross is made, the same trial is:
 
 - List up to 10 genes, in map order, each before any line that names it.
 - A version can't be named `gene`, `link` or `trait`, so a line that runs on after a gene's is refused.
+  Only those exact words are, so **a mistyped one that runs on isn't caught:** `gene Pollen L l Link Color
+  Pollen 1%` has six versions and no link.
 - A comment begins with `#`, at the start of a line or after a space.
 - A link is from 0 to 50%, written as `12%`, `0.12` or `3/25`. Two genes can have only one. Neighbors
   with none are unlinked (50%), unless a link that skips a gene gives their gap, as below.
@@ -107,6 +109,8 @@ matter: this plant has P and L on one chromosome, and one with `Pollen=l/L` bree
 A **target** names traits, genes or both, each once, as in `flower=red Color=C/C Pollen=L/_`, and a plant
 has to meet every word. A word with `/` asks about a gene as a rule does, so sides don't matter, even for
 linked genes, and a masked gene still counts. Any other word is about a trait, so the two may share a name.
+Since a target ignores sides, **an offspring's own text plans for both of its arrangements:**
+`Pigment=P/p Pollen=l/L` also counts the plants with `Pigment=P/p Pollen=L/l`, which may be far commoner.
 
 ## Calling it
 

@@ -96,6 +96,11 @@ test "a target has all the traits that it names, and any value of the others" {
   expect progeny.advice("color=green") == "11 seeds at 1/4"
 }
 
+test "an offspring's own text plans for both of its arrangements" {
+  progeny = cross(two_genes + "link A B 10%", hybrid, hybrid)
+  expect progeny.advice(each("A=A/a B=B/b", "A=A/a B=b/B")) == "6 seeds at 41/100"
+}
+
 test "listing a trait's values changes no odds, and without a list a typo is a new value" {
   (listed, value, advice) = each(
     ("white purple", "white", "6 seeds at 7/16"),

@@ -141,3 +141,8 @@ test "a link at the end of a gene's line is refused, and isn't read as more vers
 }
 
 expect Crop.compile("gene Stem Link linked").genes[0].versions == ["Link", "linked"]
+
+test "a mistyped link at the end of a gene's line is read as more versions" {
+  crop = Crop.compile("gene Color C c\ngene Pollen L l Link Color Pollen 1%")
+  expect crop.genes[1].versions.size == 6 and crop.genes[1].link is none
+}
