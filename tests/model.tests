@@ -194,8 +194,21 @@ fn draw_trait(edit rng: Rng, loci: [Locus]) -> List<Rule> {
   rules
 }
 
-fn draw_rule(edit rng: Rng, loci: [Locus]) -> Rule {
-  count = 1 + rng.below(3)
+// These ask about most of the genes, so that few are masked by a single earlier one.
+fn draw_long_trait(edit rng: Rng, loci: [Locus]) -> List<Rule> {
+  var rules = List<Rule>()
+  for _ in 0..rng.below(150) {
+    rule = draw_rule(edit rng, loci, least_masks: loci.size / 2)
+    if rules.all(earlier => rule.gets_past(earlier, loci)) {
+      rules.push(Rule { ..rule, value: rules.size + 1 })
+    }
+  }
+
+  rules
+}
+
+fn draw_rule(edit rng: Rng, loci: [Locus], least_masks: Int = 1) -> Rule {
+  count = least_masks + rng.below(3)
   genes = draw_places(edit rng, count, loci.size)
   masks = genes.map(gene => Mask {
     gene,
@@ -309,6 +322,28 @@ test "the plan for one or more traits is the model's" (seed: u64, genes: GeneCou
       }
     }
   }
+}
+
+test "however many rules a trait has, the first that applies decides" (seed: u64) {
+  var rng = random.new(seed)
+  genes = 4 + rng.below(7)
+  var model = Model.draw(edit rng, genes)
+  model.traits = List.filled_by(2, _ => draw_long_trait(edit rng, model.loci))
+  all = model.meetings()
+  whole = total(all)
+  progeny = model.cross()
+  phenotypes = progeny.phenotypes()
+  expected = all.group_by(meeting => model.phenotype(meeting.child))
+  expect phenotypes.size == expected.size
+  for phenotype in phenotypes {
+    expect expected.get(phenotype.traits) is some(met) and is_share(phenotype.chance, met, whole)
+  }
+
+  wanted = phenotypes[rng.below(phenotypes.size)]
+  expect progeny.plan(wanted.traits, Ratio { numerator: 9, denominator: 10 }) is :sow(Trial {
+    chance,
+    ..,
+  }) | :too_rare(chance) and chance == wanted.chance
 }
 
 test "the chance of some genes, with or without a trait, is the model's" (

@@ -5,18 +5,41 @@
 
 static const char hybrid[] = "A=A/a B=B/b C=C/c D=D/d E=E/e F=F/f G=G/g H=H/h I=I/i J=J/j";
 
-// A height that counts the capitals of some genes, with any other rules before and after those.
-typedef struct { int genes; const char *before, *after; } Height;
+// Ways to write the same rules. The shuffle also moves each rule's conditions around. With blanks, one
+// capital is asked for as A/_, so the rules overlap, and only their order makes them right.
+typedef enum { in_order, shuffled, with_blanks, style_count } Style;
+
+// A height that counts the capitals of some neighboring genes, with any other rules before and after.
+typedef struct { int first_gene, genes; Style style; const char *before, *after; } Height;
 
 static void write_rule(FILE *out, Height height, int combination) {
-  int capitals = 0;
+  int doses[odds_max_genes], capitals = 0, turn = height.style == shuffled ? rand() % height.genes : 0;
+  for (int i = 0; i < height.genes; i++, combination /= 3) doses[i] = combination % 3;
+
   fputs("if", out);
-  for (int i = 0; i < height.genes; i++, combination /= 3) {
-    int dose = combination % 3, big = 'A' + i, small = 'a' + i;
-    fprintf(out, " %c=%c/%c", big, dose > 0 ? big : small, dose > 1 ? big : small);
+  for (int i = 0; i < height.genes; i++) {
+    int at = (i + turn) % height.genes, dose = doses[at];
+    int big = 'A' + height.first_gene + at, small = 'a' + height.first_gene + at;
+    int second = dose == 2 ? big : dose == 1 && height.style == with_blanks ? '_' : small;
+    fprintf(out, " %c=%c/%c", big, dose > 0 ? big : small, second);
     capitals += dose;
   }
   fprintf(out, " then h%d\n", capitals);
+}
+
+// Writes a rule for each combination but the one with no capitals.
+static void write_rules(FILE *out, Height height) {
+  int count = 0;
+  for (int i = 0; i < height.genes; i++) count = 3 * count + 2;
+
+  int order[count];
+  for (int i = 0; i < count; i++) {
+    int place = height.style == shuffled ? rand() % (i + 1) : i;
+    if (place < i) order[i] = order[place];
+    order[place] = height.style == with_blanks ? count - i : i + 1;
+  }
+
+  for (int i = 0; i < count; i++) write_rule(out, height, order[i]);
 }
 
 static odds_Crop compile_height(Height height) {
@@ -29,10 +52,8 @@ static odds_Crop compile_height(Height height) {
     if (i > 0) fprintf(out, "link %c %c 10%%\n", 'A' + i - 1, 'A' + i);
   }
 
-  int combinations = 1;
-  for (int i = 0; i < height.genes; i++) combinations *= 3;
   fprintf(out, "trait height\n%s\n", height.before ? height.before : "");
-  for (int i = 1; i < combinations; i++) write_rule(out, height, i);
+  write_rules(out, height);
   fprintf(out, "%s\notherwise h0\n", height.after ? height.after : "");
   CHECK(fclose(out) == 0);
 
@@ -122,10 +143,15 @@ static void the_first_rule_that_applies_decides(void) {
 
 int main(int argc, char **argv) {
   CHECK(argc == 2);
-  if (strcmp(argv[1], "10") == 0) {
-    adds_up_ten_genes((Height){.genes = 10});
-  } else {
-    adds_up_eight_genes((Height){.genes = 8});
-    the_first_rule_that_applies_decides();
+  for (Style style = 0; style < style_count; style++) {
+    if (strcmp(argv[1], "10") == 0) {
+      adds_up_ten_genes((Height){.genes = 10, .style = style});
+    } else {
+      // The links are all alike, so the last eight genes give the same answers as the first.
+      adds_up_eight_genes((Height){.genes = 8, .style = style});
+      adds_up_eight_genes((Height){.first_gene = 2, .genes = 8, .style = style});
+    }
   }
+
+  the_first_rule_that_applies_decides();
 }
