@@ -6,6 +6,7 @@ import ./inheritance { Seed, is_share_of }
 import ./masking { appearance }
 import ./offspring { Offspring, is_distribution }
 import ./plant { Plant }
+import ./sieve { Sieve }
 import ./tally { add_weight, total_weight, weight_in }
 import ./traits { Trait }
 
@@ -67,7 +68,7 @@ pub fn list_phenotypes(
   claim adds_up_to_one(result, denominator)
   claim is_grouping_of(result, offspring, traits)
 
-  var tally = Map<Text, Nat>()
+  var tally = Map<Text, Nat>(), sieves = traits.map(about => Sieve.new(about)), text = ""
   for at, kind in offspring {
     invariant total_weight(tally) == offspring[..at].sum(done => done.chance.numerator.value())
     invariant every _, weight in tally { weight.value() > 0 }
@@ -79,7 +80,8 @@ pub fn list_phenotypes(
       any shown, _ in tally { shown.bytes == appearance(traits, done.plant) }
     }
 
-    add_weight(edit tally, describe(traits, kind.plant), kind.chance.numerator)
+    describe(edit text, edit sieves, kind.plant)
+    add_weight(edit tally, text, kind.chance.numerator)
   }
 
   var phenotypes = tally.entry_list().map(entry => {
@@ -93,8 +95,13 @@ pub fn list_phenotypes(
   phenotypes
 }
 
-fn describe(traits: [Trait], plant: Plant) -> Text {
-  claim result.bytes == appearance(traits, plant)
-
-  traits.map(each => "{each.name}={each.value_in(plant)}").join(" ")
+// One text serves for all the offspring, since growing a new one for each is much slower.
+fn describe(edit text: Text, edit sieves: [Sieve], plant: Plant) {
+  text.clear()
+  for at, edit sieve in sieves {
+    if at > 0 { text.push(' ') }
+    text.add(sieve.about.name)
+    text.push('=')
+    text.add(sieve.value_in(plant))
+  }
 }

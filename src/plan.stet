@@ -9,7 +9,7 @@ import ./seeds {
   TrialOptions, confidence_bought, is_bought, is_enough, is_fewest, more_seeds_never_hurt,
   rounding_loses_no_millionth, seeds_needed,
 }
-import ./target { Target }
+import ./target { Matcher, Target }
 
 pub data Trial {
   // The chance that one seed meets the target, whether or not it grows.
@@ -122,11 +122,11 @@ fn chance_of(offspring: [Offspring], denominator: Nat, target: Target) -> Fracti
       and chance.numerator.value() <= chance.denominator.value()
   }
 
-  var numerator = Nat.zero()
+  var numerator = Nat.zero(), matcher = Matcher.new(target)
   for at, kind in offspring {
     invariant numerator.value() == weight_meeting(offspring[..at], target)
 
-    if target.is_met_by(kind.plant) { numerator = numerator.add(kind.chance.numerator) }
+    if matcher.accepts(kind.plant) { numerator = numerator.add(kind.chance.numerator) }
   }
 
   if numerator.is_zero() { none } else { Fraction { numerator, denominator } }

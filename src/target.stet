@@ -4,6 +4,7 @@ import ./gene_map { Gene }
 import ./input { refuse }
 import ./masking { meets, shown_value }
 import ./plant { Plant }
+import ./sieve { Sieve }
 import ./traits { Condition, Trait, read_condition }
 
 pub type Target { wishes: List<Wish> }
@@ -66,7 +67,7 @@ fn Wish.has_subject_of(self, other: Wish) -> Bool {
   }
 }
 
-// This isn't `is_met_by`, so that a slip in that code can't change the claims too.
+// This isn't `Matcher.accepts`, so that a slip in that code can't change the claims too.
 pub spec fn Target.wants(self, plant: Plant) -> Bool {
   every wish in @wishes {
     match wish {
@@ -76,11 +77,29 @@ pub spec fn Target.wants(self, plant: Plant) -> Bool {
   }
 }
 
-pub fn Target.is_met_by(self, plant: Plant) -> Bool {
-  claim result == @wants(plant)
+// Tries a target on one plant after another.
+pub type Matcher { checks: List<Check> }
 
-  @wishes.all(wish => match wish {
-    :shows(wanted) => wanted.about.value_in(plant) == wanted.value
-    :carries(condition) => condition.is_met_by(plant)
+type Check = shows(Sieve, Str) | carries(Condition)
+
+pub fn Matcher.new(target: Target) -> Matcher {
+  checks = target.wishes.map(wish => match wish {
+    :shows(wanted) => Check.shows(Sieve.new(wanted.about), wanted.value)
+    :carries(condition) => Check.carries(condition)
   })
+
+  Matcher { checks }
+}
+
+pub fn Matcher.accepts(edit self, plant: Plant) -> Bool {
+  for edit check in @checks {
+    is_met = match edit check {
+      :shows(sieve, value) => sieve.value_in(plant) == value
+      :carries(condition) => condition.is_met_by(plant)
+    }
+
+    if not is_met { return false }
+  }
+
+  true
 }

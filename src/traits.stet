@@ -41,10 +41,15 @@ pub spec fn ask_only_about(rules: [Rule], gene_count: Int) -> Bool {
   }
 }
 
-fn Rule.applies_to(self, plant: Plant) -> Bool {
+pub fn Rule.applies_to(self, plant: Plant) -> Bool {
   claim result == applies(self, plant)
 
   @conditions.all(condition => condition.is_met_by(plant))
+}
+
+// Returns false if the rule can't apply to a plant that has this pair of that gene.
+pub fn Rule.allows(self, gene: Int, pair: Pair) -> Bool {
+  @conditions.all(condition => condition.gene != gene or condition.accepts(pair))
 }
 
 fn Rule.always_masks(self, later: Rule, genes: [Gene]) -> Bool {
