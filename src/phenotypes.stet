@@ -71,6 +71,7 @@ pub fn list_phenotypes(
   var tally = Map<Text, Nat>(), sieves = traits.map(about => Sieve.new(about)), text = ""
   for at, kind in offspring {
     invariant total_weight(tally) == offspring[..at].sum(done => done.chance.numerator.value())
+    invariant are_sieves_of(sieves, traits)
     invariant every _, weight in tally { weight.value() > 0 }
     invariant every shown: Text {
       weight_in(tally, shown) == weight_showing(offspring[..at], traits, shown.bytes)
@@ -84,6 +85,7 @@ pub fn list_phenotypes(
     add_weight(edit tally, text, kind.chance.numerator)
   }
 
+  prove not denominator.is_zero()
   var phenotypes = tally.entry_list().map(entry => {
     Phenotype { traits: entry.key, chance: Fraction { numerator: entry.value, denominator } }
   })
@@ -95,10 +97,20 @@ pub fn list_phenotypes(
   phenotypes
 }
 
+spec fn are_sieves_of(sieves: [Sieve], traits: [Trait]) -> Bool {
+  sieves.size == traits.size and every at, about in traits { identical(sieves[at].about, about) }
+}
+
 // One text serves for all the offspring, since growing a new one for each is much slower.
 fn describe(edit text: Text, edit sieves: [Sieve], plant: Plant) {
+  spec traits = old sieves.map(sieve => sieve.about)
+
+  claim text.bytes == appearance(traits, plant) and are_sieves_of(sieves, traits)
+
   text.clear()
   for at, edit sieve in sieves {
+    invariant text.bytes == appearance(traits[..at], plant) and are_sieves_of(sieves, traits)
+
     if at > 0 { text.push(' ') }
     text.add(sieve.about.name)
     text.push('=')

@@ -18,32 +18,54 @@ pub type Sieve {
   // Item n has the positions of the rules that the first n pairs don't rule out, in order.
   shortlists: List<List<Size>>,
 }
+  claim @shortlists.size == @pairs.size + 1
+  claim every n, shortlist in @shortlists { is_shortlist(shortlist, @about.rules, @pairs, n) }
+
+spec fn is_shortlist(shortlist: [Size], rules: [Rule], pairs: [Pair], n: Int) -> Bool {
+  shortlist.is_sorted()
+    and (every at in shortlist { at < rules.size })
+    and every at, rule in rules { shortlist.has(at) or is_ruled_out(rule, pairs, n) }
+}
+
+spec fn is_ruled_out(rule: Rule, pairs: [Pair], n: Int) -> Bool {
+  any gene, pair in pairs { gene < n and not rule.allows(gene, pair) }
+}
 
 pub fn Sieve.new(about: Trait) -> Sieve {
+  claim identical(result.about, about)
+
   Sieve { about, pairs: [], shortlists: [List.filled_by(about.rules.size, at => at)] }
 }
 
 pub inline fn Sieve.value_in(edit self, plant: Plant) -> Str {
-  claim result.bytes == shown_value(@about, plant)
+  claim result.bytes == shown_value(@about, plant) and identical(@about, old @about)
 
   if @about.rules.size <= few_rules { @about.value_in(plant) } else { @sifted_value_in(plant) }
 }
 
 fn Sieve.sifted_value_in(edit self, plant: Plant) -> Str {
+  claim result.bytes == shown_value(@about, plant) and identical(@about, old @about)
+
   @sift_for(plant)
   rules = @about.rules
+  prove every at in @shortlists[@pairs.size] { at < rules.size }
   at = @shortlists[@pairs.size].first_where(at => rules[at].applies_to(plant))
     else return @about.otherwise
   rules[at].value
 }
 
 fn Sieve.sift_for(edit self, plant: Plant) {
+  claim identical(@about, old @about)
+  claim every gene, pair in @pairs { plant.pairs.get(gene) == pair }
+
   var gene = 0
   while gene < @pairs.size and plant.pairs.get(gene) == @pairs[gene] { gene += 1 }
   @pairs.truncate(gene)
   @shortlists.truncate(gene + 1)
 
   while @shortlists[gene].size > few_rules and plant.pairs.get(gene) is some(pair) {
+    invariant every shortlist in @shortlists { every at in shortlist { at < @about.rules.size } }
+
     @shortlists.push(@shortlists[gene].filter(at => @about.rules[at].allows(gene, pair)))
     @pairs.push(pair)
     gene += 1

@@ -78,20 +78,34 @@ pub spec fn Target.wants(self, plant: Plant) -> Bool {
 }
 
 // Tries a target on one plant after another.
-pub type Matcher { checks: List<Check> }
+pub type Matcher { pub readonly target: read Target, checks: List<Check> }
+  claim @checks.size == @target.wishes.size
+  claim every at, check in @checks { check.is_for(@target.wishes[at]) }
 
 type Check = shows(Sieve, Str) | carries(Condition)
 
+spec fn Check.is_for(self, wish: Wish) -> Bool {
+  match self {
+    :shows(sieve, value) =>
+      wish is :shows(wanted) and identical(sieve.about, wanted.about) and value == wanted.value
+    :carries(condition) => wish is :carries(wanted) and condition == wanted
+  }
+}
+
 pub fn Matcher.new(target: Target) -> Matcher {
+  claim identical(result.target, target)
+
   checks = target.wishes.map(wish => match wish {
     :shows(wanted) => Check.shows(Sieve.new(wanted.about), wanted.value)
     :carries(condition) => Check.carries(condition)
   })
 
-  Matcher { checks }
+  Matcher { target, checks }
 }
 
 pub fn Matcher.accepts(edit self, plant: Plant) -> Bool {
+  claim result == @target.wants(plant) and identical(@target, old @target)
+
   for edit check in @checks {
     is_met = match edit check {
       :shows(sieve, value) => sieve.value_in(plant) == value
