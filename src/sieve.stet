@@ -8,23 +8,36 @@ import ./masking { shown_value }
 import ./plant { Pair, Plant }
 import ./traits { Rule, Trait }
 
-// It's quicker to try this many rules than to sift them.
-const few_rules = 16
+// Sifting doesn't pay for this many rules.
+const few_rules = 64
 
 pub type Sieve {
   pub readonly about: read Trait,
+  // The pairs of each gene that the plants so far have had. One cross gives only a few, and rules
+  // that need others are left out, or those about a late gene would be sifted for every plant.
+  seen: List<List<Pair>>,
   // The last plant's first pairs, as many as it took to leave few rules.
   pairs: List<Pair>,
   // Item n has the positions of the rules that the first n pairs don't rule out, in order.
   shortlists: List<List<Size>>,
 }
   claim @shortlists.size == @pairs.size + 1
-  claim every n, shortlist in @shortlists { is_shortlist(shortlist, @about.rules, @pairs, n) }
+  claim every n, shortlist in @shortlists {
+    is_shortlist(shortlist, @about.rules, @seen, @pairs, n)
+  }
 
-spec fn is_shortlist(shortlist: [Size], rules: [Rule], pairs: [Pair], n: Int) -> Bool {
+spec fn is_shortlist(
+  shortlist: [Size],
+  rules: [Rule],
+  seen: [List<Pair>],
+  pairs: [Pair],
+  n: Int,
+) -> Bool {
   shortlist.is_sorted()
     and (every at in shortlist { at < rules.size })
-    and every at, rule in rules { shortlist.has(at) or is_ruled_out(rule, pairs, n) }
+    and every at, rule in rules {
+      shortlist.has(at) or not rule.allows_any(seen) or is_ruled_out(rule, pairs, n)
+    }
 }
 
 spec fn is_ruled_out(rule: Rule, pairs: [Pair], n: Int) -> Bool {
@@ -34,7 +47,18 @@ spec fn is_ruled_out(rule: Rule, pairs: [Pair], n: Int) -> Bool {
 pub fn Sieve.new(about: Trait) -> Sieve {
   claim identical(result.about, about)
 
-  Sieve { about, pairs: [], shortlists: [List.filled_by(about.rules.size, at => at)] }
+  Sieve { about, seen: [], pairs: [], shortlists: [possible_rules(about.rules, [])] }
+}
+
+fn possible_rules(rules: [Rule], seen: [List<Pair>]) -> List<Size> {
+  claim is_shortlist(result, rules, seen, [], 0)
+
+  var found = List<Size>()
+  for at, rule in rules {
+    if rule.allows_any(seen) { found.push(at) }
+  }
+
+  found
 }
 
 pub inline fn Sieve.value_in(edit self, plant: Plant) -> Str {
@@ -46,6 +70,7 @@ pub inline fn Sieve.value_in(edit self, plant: Plant) -> Str {
 fn Sieve.sifted_value_in(edit self, plant: Plant) -> Str {
   claim result.bytes == shown_value(@about, plant) and identical(@about, old @about)
 
+  if not @has_seen(plant) { @start_again_with(plant) }
   @sift_for(plant)
   rules = @about.rules
   prove every at in @shortlists[@pairs.size] { at < rules.size }
@@ -54,8 +79,21 @@ fn Sieve.sifted_value_in(edit self, plant: Plant) -> Str {
   rules[at].value
 }
 
+fn Sieve.has_seen(self, plant: Plant) -> Bool {
+  plant.pairs.size <= @seen.size and every gene, pair in plant.pairs { @seen[gene].has(pair) }
+}
+
+fn Sieve.start_again_with(edit self, plant: Plant) {
+  claim identical(@about, old @about) and @has_seen(plant)
+
+  @seen.grow_to(plant.pairs.size, [])
+  for gene, pair in plant.pairs { _ = @seen[gene].push_unique(pair) }
+  @pairs = []
+  @shortlists = [possible_rules(@about.rules, @seen)]
+}
+
 fn Sieve.sift_for(edit self, plant: Plant) {
-  claim identical(@about, old @about)
+  claim identical(@about, old @about) and @seen == old @seen
   claim every gene, pair in @pairs { plant.pairs.get(gene) == pair }
 
   var gene = 0
@@ -64,7 +102,9 @@ fn Sieve.sift_for(edit self, plant: Plant) {
   @shortlists.truncate(gene + 1)
 
   while @shortlists[gene].size > few_rules and plant.pairs.get(gene) is some(pair) {
-    invariant every shortlist in @shortlists { every at in shortlist { at < @about.rules.size } }
+    invariant every shortlist in @shortlists {
+      every at in shortlist { at < @about.rules.size }
+    }
 
     @shortlists.push(@shortlists[gene].filter(at => @about.rules[at].allows(gene, pair)))
     @pairs.push(pair)

@@ -52,6 +52,14 @@ pub fn Rule.allows(self, gene: Int, pair: Pair) -> Bool {
   @conditions.all(condition => condition.gene != gene or condition.accepts(pair))
 }
 
+// Returns false if the rule can't apply to a plant whose pair of each gene is one of these.
+pub fn Rule.allows_any(self, pairs_by_gene: [List<Pair>]) -> Bool {
+  @conditions.all(condition => {
+    pairs = pairs_by_gene.get(condition.gene) else return false
+    pairs.any(pair => condition.accepts(pair))
+  })
+}
+
 fn Rule.always_masks(self, later: Rule, genes: [Gene]) -> Bool {
   @conditions.all(wider => {
     gene = genes.get(wider.gene) else panic("a rule only asks about its crop's genes")

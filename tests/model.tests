@@ -197,7 +197,7 @@ fn draw_trait(edit rng: Rng, loci: [Locus]) -> List<Rule> {
 // These ask about most of the genes, so that few are masked by a single earlier one.
 fn draw_long_trait(edit rng: Rng, loci: [Locus]) -> List<Rule> {
   var rules = List<Rule>()
-  for _ in 0..rng.below(150) {
+  for _ in 0..rng.below(400) {
     rule = draw_rule(edit rng, loci, least_masks: loci.size / 2)
     if rules.all(earlier => rule.gets_past(earlier, loci)) {
       rules.push(Rule { ..rule, value: rules.size + 1 })

@@ -10,7 +10,8 @@ static const char hybrid[] = "A=A/a B=B/b C=C/c D=D/d E=E/e F=F/f G=G/g H=H/h I=
 typedef enum { in_order, shuffled, with_blanks, style_count } Style;
 
 // A height that counts the capitals of some neighboring genes, with any other rules before and after.
-typedef struct { int first_gene, genes; Style style; const char *before, *after; } Height;
+// The last gene may have spare versions, which the parents lack, with a rule for each two of them.
+typedef struct { int first_gene, genes, spare_versions; Style style; const char *before, *after; } Height;
 
 static void write_rule(FILE *out, Height height, int combination) {
   int doses[odds_max_genes], capitals = 0, turn = height.style == shuffled ? rand() % height.genes : 0;
@@ -48,11 +49,17 @@ static odds_Crop compile_height(Height height) {
   FILE *out = open_memstream(&text, &size);
   CHECK(out);
   for (int i = 0; i < 10; i++) {
-    fprintf(out, "gene %c %c %c\n", 'A' + i, 'A' + i, 'a' + i);
+    fprintf(out, "gene %c %c %c", 'A' + i, 'A' + i, 'a' + i);
+    for (int spare = 0; i == 9 && spare < height.spare_versions; spare++) fprintf(out, " s%d", spare);
+    fputs("\n", out);
     if (i > 0) fprintf(out, "link %c %c 10%%\n", 'A' + i - 1, 'A' + i);
   }
 
   fprintf(out, "trait height\n%s\n", height.before ? height.before : "");
+  for (int one = 0; one < height.spare_versions; one++) {
+    for (int other = 0; other <= one; other++) fprintf(out, "if J=s%d/s%d then spare\n", one, other);
+  }
+
   write_rules(out, height);
   fprintf(out, "%s\notherwise h0\n", height.after ? height.after : "");
   CHECK(fclose(out) == 0);
@@ -153,5 +160,6 @@ int main(int argc, char **argv) {
     }
   }
 
+  adds_up_eight_genes((Height){.genes = 8, .spare_versions = 100});
   the_first_rule_that_applies_decides();
 }
