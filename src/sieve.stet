@@ -101,11 +101,13 @@ fn Sieve.sift_for(edit self, plant: Plant) {
   @pairs.truncate(gene)
   @shortlists.truncate(gene + 1)
 
-  while @shortlists[gene].size > few_rules and plant.pairs.get(gene) is some(pair) {
+  // The last gene is left alone, since its shortlist would serve only this plant.
+  while @shortlists[gene].size > few_rules and gene < plant.pairs.size - 1 {
     invariant every shortlist in @shortlists {
       every at in shortlist { at < @about.rules.size }
     }
 
+    pair = plant.pairs[gene]
     @shortlists.push(@shortlists[gene].filter(at => @about.rules[at].allows(gene, pair)))
     @pairs.push(pair)
     gene += 1
