@@ -27,6 +27,7 @@
     is accepted.
 13. A crop is refused if two of its words differ only by invisible characters. Those are Unicode's
     default-ignorable and format (Cf) characters, and U+2800, the Braille blank.
+14. However many rules a trait has, the first that applies decides.
 
 ## Other rules
 - There are ten genes at most, and a link is 50% at most.
@@ -52,6 +53,8 @@
 - A rule or an `otherwise` whose value isn't listed is refused at its own line. A value that's listed
   twice, or that none of the trait's lines gives, is refused at the `trait` line. Such an unused value is
   reported only if no line of the crop has another mistake. Listed values follow the rules for names.
+- With a rule for each combination of up to ten genes, in any order, a plan, a plot's confidence and the
+  phenotypes each take a few seconds at most. README.md gives only times that were measured.
 - A rule can ask about a gene only once, and has to name at least one of its versions.
 - Offspring are one kind if they have the same chromosomes, whichever parent gave which. So a hybrid of
   two linked genes has two kinds, and one of unlinked genes has one.

@@ -149,11 +149,29 @@ with the list that your positions refer to. If you store the positions, store th
     odds_Pair pairs[] = {{0, 1}, {0, 0}, {1, 1}};  // Color=C/c Pigment=P/P Pollen=l/l
     odds_Plant plant = {.pairs = {pairs, 3, 0}, .fingerprint = other_plant.fingerprint};
 
-Threads may share a crop or a progeny. The largest cross has a million kinds of offspring, and takes a
-few seconds and up to 1.9 GB. Running out of memory ends the process, unless the call is inside
+Threads may share a crop or a progeny. The largest cross has a million kinds of offspring, and takes
+up to 1.9 GB. Running out of memory ends the process, unless the call is inside
 `odds_TRY`. Leave a call a little over 1 MiB of stack. If you fill in an `odds_Fraction` yourself, keep
-to its conditions in odds.h, since a zero denominator or a zero top limb stops the process too. Once
-a cross is made, a plan or a plot's confidence takes under a second, even for 1,000 plants.
+to its conditions in odds.h, since a zero denominator or a zero top limb stops the process too.
+
+## Time and memory
+
+These are seconds, measured on one core of an AMD EPYC server. They aren't limits. Each crop has ten linked
+genes, and each gene is mixed in both parents.
+
+| Crop | Kinds of offspring | Compile | Cross | Plan or plot | Phenotypes |
+|-|-:|-:|-:|-:|-:|
+| Two versions of each gene, and a trait with two rules | 524,800 | under 0.01 | 0.9 | 0.04 | 0.08 |
+| A rule for each combination of eight of those genes: 6,560 rules | 524,800 | 0.1 to 0.6 | 0.9 | 0.1 to 0.3 | 0.1 to 0.3 |
+| A rule for each combination of all ten: 59,048 rules | 524,800 | 10 to 60 | 0.9 | 0.2 to 0.5 | 0.2 to 0.5 |
+| Four versions of each gene, and ten traits with three rules each | 1,048,576 | under 0.01 | 1.3 | 0.08 | 2.3 |
+| Those genes, and 4,096 overlapping rules about the last four | 1,048,576 | 0.03 | 1.3 | 1.2 | 1.2 |
+
+- Compiling grows with the square of a trait's rules, and is slowest if they're in no order.
+- A cross grows with the kinds of offspring, which each gene can multiply by four, and with the links' digits.
+- A plan, a plot and the phenotypes grow with the kinds of offspring, and with the traits that they ask
+  about. They also grow with a trait's rules, most of all if those overlap or only ask about the map's last
+  genes. Planning for 1,000 plants added up to 0.2 s.
 
 ## What's proved
 
@@ -167,8 +185,8 @@ match the text you wrote is only tested.** The proofs judge the code by a separa
 - At every gene, each offspring has one version from each parent, and so none that neither has.
 - Every kind of offspring that the parents can have is listed once, however rare, with exactly the
   chance that the compiled crop's gaps give it.
-- A trait's value is that of its first rule that applies, or else its `otherwise`. Every combination
-  that a seed can show is listed once, with the chance that a seed shows it.
+- A trait's value is that of its first rule that applies, however many it has, or else its `otherwise`.
+  Every combination that a seed can show is listed once, with the chance that a seed shows it.
 - A trait that lists its values never shows any other.
 - A plan says `impossible` exactly when no seed of those parents can meet every word of the target,
   whether about a trait or a gene. Otherwise it has the chance that a seed does. Neither answer depends on
@@ -215,3 +233,4 @@ the compiled crop uses its answer, is only tested.** In that step:
   never panic, even when a confidence is met exactly. The library's indexes and sums are proved to be in
   range, but a few assumptions, such as that a divisor isn't zero, are checked as it runs.
 - The C interface and the small caller, which test/hosts.sh runs under sanitizers.
+- That thousands of rules are answered soon, which test/many_rules.sh and slow/ten_genes.sh time.
