@@ -75,12 +75,25 @@ test "a skipping link can't be below one of its gaps" {
     == "4: A and C can't part less often than B and C do"
 }
 
+const disagrees = "this link disagrees with the links from A and C to B, which give exactly"
+
 test "three figures have to agree exactly" {
   gap = each("0", "16%", "0.200000000000000001", "50%")
   expect problem_with("link A B 10%\nlink A C 26%\nlink B C {gap}")
     == "5: this link gives B and C a different chance than another link does"
   expect problem_with("link A B 50%\nlink A C 26%\nlink B C 20%")
     == "5: this link gives A and B a different chance than another link does"
+}
+
+test "a skipping link that disagrees with both gaps' lines is told what would fit" {
+  (lines, line, figure) = each(
+    ("link A B 12.3%\nlink B C 8.1%\nlink A C 18.4%", 6, "92037/500000"),
+    ("link A B 10%\nlink B C 20%\nlink A C 25%", 6, "13/50"),
+    ("link A B 10%\nlink B C 20%\nlink A C 5%", 6, "13/50"),
+    ("link A C 40%\nlink A B 10%\nlink B C 50%", 4, "1/2"),
+    ("link A B 0\nlink B C 0\nlink C A 1%", 6, "0/1"),
+  )
+  expect problem_with(lines) == "{line}: {disagrees} {figure}"
 }
 
 test "of two skipping links that work out one gap differently, the later is refused" {

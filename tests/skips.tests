@@ -58,6 +58,11 @@ test "any two of the three figures give the same offspring as all three" {
   expect progeny.advice("A=A/a B=b/b") == "59 seeds at 1/20"
 }
 
+test "the figure that a refusal offers is accepted" {
+  progeny = cross("link A B 12.3%; link B C 8.1%; link A C 92037/500000")
+  expect progeny.advice("A=A/a C=c/c") == "32 seeds at 92037/1000000"
+}
+
 test "a gap that's worked out needn't be a decimal" {
   progeny = cross("link A B 12%; link A C 20%")
   expect progeny.advice("B=B/b C=c/c") == "56 seeds at 1/19"
