@@ -2,6 +2,7 @@
 
 import big { Nat }
 import random { Rng }
+import /src/chance { Fraction }
 import /src/crop { Crop }
 import /src/plant { Plant }
 import /odds { Progeny }
@@ -27,6 +28,14 @@ fn draw_links(edit rng: Rng, genes: GeneCount) -> List<Link> {
   }
 
   links
+}
+
+// Each figure barely changes, but takes nearly all of its 63 bits.
+fn lengthen(edit links: [Link], edit rng: Rng) {
+  for edit link in links {
+    link.apart *= Int.max_value() / 101
+    link.out_of = Int.max_value() - rng.below(1000)
+  }
 }
 
 fn describe(links: [Link], genes: GeneCount) -> Text {
@@ -61,14 +70,7 @@ test "the offspring part every link's genes just as often as it says" (
 ) {
   var rng = random.new(seed)
   var links = draw_links(edit rng, genes)
-  if each(false, true) {
-    // Each figure barely changes, but takes nearly all of its 63 bits.
-    for edit link in links {
-      link.apart *= Int.max_value() / 101
-      link.out_of = Int.max_value() - rng.below(1000)
-    }
-  }
-
+  if each(false, true) { lengthen(edit links, edit rng) }
   progeny = test_cross(links, genes) else return
   for link in links { expect progeny.parts_as_often_as(link) }
 }
@@ -89,6 +91,36 @@ test "the order of the links, and of their genes, changes nothing" (seed: u64, g
     }
 
     expect outcome(links, genes) == expected
+  }
+}
+
+// Returns the lowest terms of the chance that exactly one of a skipping link's gaps parts, or none
+// unless both have lines and one is below 50%.
+fn figure_that_fits(links: [Link], skip: Link) -> Text? {
+  a = try links.first_where(link => link.one == skip.one and link.other == skip.one + 1)
+  b = try links.first_where(link => link.one == skip.one + 1 and link.other == skip.other)
+  if 2 * a.apart == a.out_of and 2 * b.apart == b.out_of { return none }
+
+  apart = product(a.apart, b.out_of - b.apart).add(product(a.out_of - a.apart, b.apart))
+  Fraction { numerator: apart, denominator: product(a.out_of, b.out_of) }.text()
+}
+
+fn product(one: Int, other: Int) -> Nat { Nat.from_u64(u64(one)).mul(Nat.from_u64(u64(other))) }
+
+test "a refusal offers what the two gaps give, whenever both have lines and one is below 50%" (
+  seed: u64,
+  genes: GeneCount,
+) {
+  var rng = random.new(seed)
+  for _ in 0..10 {
+    var links = draw_links(edit rng, genes)
+    if rng.below(2) == 0 { lengthen(edit links, edit rng) }
+    rng.shuffle(edit links)
+    _ = Crop.compile(describe(links, genes)) catch problem {
+      offered = problem.message.words().first_where(word => word.has('/'))
+      expect offered == figure_that_fits(links, links[problem.line - genes - 1])
+      continue
+    }
   }
 }
 
