@@ -1,11 +1,5 @@
 # Notes
 
-## Open questions
-- Should three figures that only nearly agree be accepted? Measured ones seldom agree exactly: gaps of 10%
-  and 20% part their markers 26% of the time, and you may have counted 25%. The gaps keep their own
-  figures, so accepting that would ignore your 25%, against rule 6. For now it's refused, and you leave
-  out the figure that you trust least.
-
 ## Rules that must always hold
 1. The offspring's proportions are exact fractions, and they add up to one.
 2. Swapping the parents changes nothing.
@@ -28,6 +22,7 @@
 13. A crop is refused if two of its words differ only by invisible characters. Those are Unicode's
     default-ignorable and format (Cf) characters, and U+2800, the Braille blank.
 14. However many rules a trait has, the first that applies decides.
+15. A figure that a refusal offers is exactly what the two gaps give.
 
 ## Other rules
 - There are ten genes at most, and a link is 50% at most.
@@ -37,6 +32,8 @@
 - A skipping link that can't be followed exactly is refused at its own line, by rule 6. That's one that's
   below the figure for one of its gaps, or that disagrees with the figures for both. If two skipping links
   work out one gap differently, the later line is refused.
+- A refusal gives the figure that would fit even if it has too many digits to be written in a crop. A
+  figure of zero is `0/1`.
 - Skipping links are judged once every line has been read, from the top down. So a line that's wrong by
   itself is reported first, even if it comes later.
 - An offspring stays accepted after any edit that links two genes that were unlinked, such as a link that's

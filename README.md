@@ -102,6 +102,9 @@ A and C part when exactly one of the two gaps does, and 10% × 80% + 90% × 20% 
 - You may give all three figures, but **they have to agree exactly,** and so do two skipping links that
   work out the same gap. Otherwise a skipping link is refused, as it is if it's below one of its gaps.
   If your measurements disagree, leave out the one that you trust least.
+- If both gaps have their own lines, and one is below 50%, the refusal gives the figure that would fit, in
+  lowest terms. For gaps of 12.3% and 8.1% that's `92037/500000`, so 18.4% was only rounded. Write that
+  fraction, or leave the skipping link out, as you have to if a side of the fraction is 2^63 or more.
 
 A **plant** gives every gene, as in `Color=C/c Pigment=P/p Pollen=L/l`. For linked genes the sides do
 matter: this plant has P and L on one chromosome, and one with `Pollen=l/L` breeds differently.
@@ -213,6 +216,8 @@ the compiled crop uses its answer, is only tested.** In that step:
 - The chance that exactly one of a skipping link's two gaps parts is then just what its line says. A gap
   with its own line keeps that figure, and nothing else in the map changes.
 - The order of the skipping links changes neither the gaps nor whether they're accepted.
+- The fraction that's worked out for a refusal is the only figure that fits the two gaps. Which refusals give
+  it, for which gaps, and its text in lowest terms are only tested.
 
 ## What's only tested
 

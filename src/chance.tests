@@ -72,3 +72,9 @@ test "a chance that's too small for a double gives zero" {
 
 expect Fraction { numerator: raised(2, 1024), denominator: Nat.from_u64(1) }.to_float()
   == F64.infinity()
+
+test "a fraction has the same text without recursion" (above: Nat, below: Nat, common: Nat) {
+  if below.is_zero() or common.is_zero() { return }
+  fraction = Fraction { numerator: above.mul(common), denominator: below.mul(common) }
+  expect fraction.text_without_recursion() == fraction.text()
+}

@@ -78,11 +78,14 @@ test "a skipping link can't be below one of its gaps" {
 const disagrees = "this link disagrees with the links from A and C to B, which give exactly"
 
 test "three figures have to agree exactly" {
-  gap = each("0", "16%", "0.200000000000000001", "50%")
-  expect problem_with("link A B 10%\nlink A C 26%\nlink B C {gap}")
-    == "5: this link gives B and C a different chance than another link does"
-  expect problem_with("link A B 50%\nlink A C 26%\nlink B C 20%")
-    == "5: this link gives A and B a different chance than another link does"
+  (gap, figure) = each(
+    ("0", "1/10"),
+    ("16%", "57/250"),
+    ("0.200000000000000001", "325000000000000001/1250000000000000000"),
+    ("50%", "1/2"),
+  )
+  expect problem_with("link A B 10%\nlink A C 26%\nlink B C {gap}") == "5: {disagrees} {figure}"
+  expect problem_with("link A B 50%\nlink A C 26%\nlink B C 20%") == "5: {disagrees} 1/2"
 }
 
 test "a skipping link that disagrees with both gaps' lines is told what would fit" {

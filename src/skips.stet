@@ -3,6 +3,7 @@
 part proofs/skips
 
 import big { Nat }
+import ./chance { Fraction }
 import ./gene_map { Gap, Gene, Skip, lie_within }
 import ./inheritance { gap_weight }
 import ./input { Problem, refuse }
@@ -67,8 +68,10 @@ fn follow_skip(edit genes: [Gene], written: [Gene], skip: Skip) {
 
   proof only_one_gap_fits(skip, written[known])
   proof equal_gaps_fit_alike(genes[other], skip.gap, written[known].gap())
-  needed = other_gap(skip.gap, written[known].gap())
-    else refuse("{ends} can't part less often than {gap_name(written, known)} do")
+  needed = other_gap(skip.gap, written[known].gap()) else {
+    reason = "{ends} can't part less often than {gap_name(written, known)} do"
+    refuse(what_would_fit(written, middle) else reason)
+  }
 
   if genes[other].link is none {
     genes[other].link = needed
@@ -77,8 +80,39 @@ fn follow_skip(edit genes: [Gene], written: [Gene], skip: Skip) {
     prove not is_other_gap(genes[other], skip.gap, written[known].gap())
 
     // Keeping either figure would silently ignore the other.
-    refuse("this link gives {gap_name(written, other)} a different chance than another link does")
+    reason = "this link gives {gap_name(written, other)} a different chance than another link does"
+    refuse(what_would_fit(written, middle) else reason)
   }
+}
+
+// Returns a reason with the one figure that a link may have if it skips this gene, or none unless
+// both of its gaps have their own lines.
+fn what_would_fit(written: [Gene], middle: Int) -> Text? {
+  require 0 < middle < written.size - 1
+
+  claim (result is none) == (written[middle].link is none or written[middle + 1].link is none)
+
+  (first, second) = (written[middle], written[middle + 1])
+  if first.link is none or second.link is none { return none }
+
+  links = "the links from {written[middle - 1].name} and {second.name} to {first.name}"
+  figure = chance_across(first, second).text_without_recursion()
+  "this link disagrees with {links}, which give exactly {figure}"
+}
+
+// Returns the chance that exactly one of these two genes' gaps parts.
+fn chance_across(first: Gene, second: Gene) -> Fraction {
+  claim every skip: Skip {
+    add_up_to(first, second, skip)
+      == (result.numerator.value() * skip.gap.out_of()
+        == skip.gap.apart.value() * result.denominator.value())
+  }
+
+  (one, other) = (first.gap(), second.gap())
+  apart = times(one.apart, other.together).add(times(one.together, other.apart))
+  together = times(one.together, other.together).add(times(one.apart, other.apart))
+  proof only_one_figure_fits(first, second, apart.value(), together.value())
+  Fraction { numerator: apart, denominator: apart.add(together) }
 }
 
 fn gap_name(genes: [Gene], at: Int) -> Text {

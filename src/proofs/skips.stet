@@ -60,6 +60,22 @@ proof fn equal_gaps_fit_alike(gene: Gene, across: Gap, known: Gap) {
   }
 }
 
+proof fn only_one_figure_fits(first: Gene, second: Gene, apart: Int, together: Int) {
+  require apart
+    == gap_weight(first, false) * gap_weight(second, true)
+      + gap_weight(first, true) * gap_weight(second, false)
+  require together
+    == gap_weight(first, true) * gap_weight(second, true)
+      + gap_weight(first, false) * gap_weight(second, false)
+
+  claim every skip: Skip {
+    add_up_to(first, second, skip)
+      == (apart * skip.gap.out_of() == skip.gap.apart.value() * (apart + together))
+  } by {
+    unfold add_up_to(first, second, skip)
+  }
+}
+
 spec fn has_links_of(skips: [Skip], others: [Skip]) -> Bool {
   every other in others {
     any skip in skips { skip.middle == other.middle and skip.gap == other.gap }
