@@ -51,7 +51,8 @@
   twice, or that none of the trait's lines gives, is refused at the `trait` line. Such an unused value is
   reported only if no line of the crop has another mistake. Listed values follow the rules for names.
 - With a rule for each combination of up to ten genes, in any order, a plan, a plot's confidence and the
-  phenotypes each take a few seconds at most. README.md gives only times that were measured.
+  phenotypes each take a few seconds at most. README.md gives only times and memory that were measured,
+  says what makes them grow, and calls neither a ceiling.
 - A rule can ask about a gene only once, and has to name at least one of its versions.
 - Offspring are one kind if they have the same chromosomes, whichever parent gave which. So a hybrid of
   two linked genes has two kinds, and one of unlinked genes has one.

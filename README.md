@@ -152,15 +152,23 @@ with the list that your positions refer to. If you store the positions, store th
     odds_Pair pairs[] = {{0, 1}, {0, 0}, {1, 1}};  // Color=C/c Pigment=P/P Pollen=l/l
     odds_Plant plant = {.pairs = {pairs, 3, 0}, .fingerprint = other_plant.fingerprint};
 
-Threads may share a crop or a progeny. The largest cross has a million kinds of offspring, and takes
-up to 1.9 GB. Running out of memory ends the process, unless the call is inside
+Threads may share a crop or a progeny. Running out of memory ends the process, unless the call is inside
 `odds_TRY`. Leave a call a little over 1 MiB of stack. If you fill in an `odds_Fraction` yourself, keep
 to its conditions in odds.h, since a zero denominator or a zero top limb stops the process too.
 
 ## Time and memory
 
-These are seconds, measured on one core of an AMD EPYC server. They aren't limits. Each crop has ten linked
-genes, and each gene is mixed in both parents.
+The largest cross has 1,048,576 kinds of offspring. With ten traits, as many phenotypes, and links of 17 to 19
+digits, six of which skip a gene, making it and listing its phenotypes peaked at about 2.2 GB on 64-bit Linux.
+**That's a measurement, and not a ceiling.** Memory grows with:
+
+- The kinds of offspring, and each progeny or list of phenotypes that you haven't freed.
+- The links' digits, most of all in gaps that are worked out. With nine links of 12.3%, that peak was 1.1 GB.
+- The number of phenotypes and the length of their text, so with more traits or longer names. The cross
+  alone peaked at 1.3 GB, and with twenty traits in place of ten, the phenotypes took that to 2.6 GB.
+
+These times are in seconds, measured on one core of an AMD EPYC server. They aren't limits either. Each crop
+has ten linked genes, and each gene is mixed in both parents.
 
 | Crop | Kinds of offspring | Compile | Cross | Plan or plot | Phenotypes |
 |-|-:|-:|-:|-:|-:|
@@ -238,4 +246,5 @@ the compiled crop uses its answer, is only tested.** In that step:
   never panic, even when a confidence is met exactly. The library's indexes and sums are proved to be in
   range, but a few assumptions, such as that a divisor isn't zero, are checked as it runs.
 - The C interface and the small caller, which test/hosts.sh runs under sanitizers.
-- That thousands of rules are answered soon, which test/many_rules.sh and slow/ten_genes.sh time.
+- That thousands of rules are answered soon, which test/many_rules.sh and slow/ten_genes.sh time, and the
+  largest cross's memory, which slow/peak_memory.sh measures.
