@@ -49,7 +49,6 @@ export fn Fraction.text(self) -> Text {
 pub fn Fraction.text_without_recursion(self) -> Text {
   var common = copy @denominator, rest = copy @numerator
   while common.long_div_rem(rest) is some(division) {
-    invariant not common.is_zero()
     decreases rest.value()
 
     common = replace(edit rest, division.remainder)

@@ -125,7 +125,6 @@ fn chance_of(offspring: [Offspring], denominator: Nat, target: Target) -> Fracti
   var numerator = Nat.zero(), matcher = Matcher.new(target)
   for at, kind in offspring {
     invariant numerator.value() == weight_meeting(offspring[..at], target)
-    invariant identical(matcher.target, target)
 
     if matcher.accepts(kind.plant) { numerator = numerator.add(kind.chance.numerator) }
   }

@@ -71,8 +71,6 @@ proof fn only_one_figure_fits(first: Gene, second: Gene, apart: Int, together: I
   claim every skip: Skip {
     add_up_to(first, second, skip)
       == (apart * skip.gap.out_of() == skip.gap.apart.value() * (apart + together))
-  } by {
-    unfold add_up_to(first, second, skip)
   }
 }
 
