@@ -1,7 +1,4 @@
-fn cross(description: Str, first: Str, second: Str) -> Progeny {
-  crop = Crop.compile(description)
-  Progeny.of(crop, crop.read_plant(first), crop.read_plant(second))
-}
+import ./tests/helpers { advice, cross, flowers, ratio, selfed, two_genes }
 
 fn Progeny.offspring_lines(self) -> List<Text> {
   @offspring().map(kind => "{@crop.write_plant(kind.plant)} {kind.chance.text()}")
@@ -13,17 +10,16 @@ expect cross("gene A A a", "A=A/a", "A=a/A").offspring_lines()
 expect cross("gene S 1 2 3 4 5", "S=4/1", "S=2/5").offspring_lines()
   == ["S=1/2 1/4", "S=1/5 1/4", "S=2/4 1/4", "S=4/5 1/4"]
 
-const two_genes = "gene A A a\ngene B B b\n"
 const hybrid = "A=A/a B=B/b"
 
 test "two unlinked genes give Mendel's nine kinds" {
-  lines = cross(two_genes + each("", "link A B 50%"), hybrid, hybrid).offspring_lines()
+  lines = selfed(two_genes + each("", "link A B 50%"), hybrid).offspring_lines()
   expect lines.size == 9
   expect lines[4] == "A=A/a B=B/b 1/4"
 }
 
 test "linked genes give ten, since the double hybrids breed in two ways" {
-  lines = cross(two_genes + "link A B 10%", hybrid, hybrid).offspring_lines()
+  lines = selfed(two_genes + "link A B 10%", hybrid).offspring_lines()
   expect lines.size == 10
   expect lines[4..6] == ["A=A/a B=B/b 81/200", "A=A/a B=b/B 1/200"]
 }
@@ -59,7 +55,7 @@ const two_traits = """
     otherwise green
   """
 
-expect cross(two_genes + two_traits, hybrid, hybrid).phenotype_lines() == [
+expect selfed(two_genes + two_traits, hybrid).phenotype_lines() == [
   "seed=round color=yellow 9/16",
   "seed=round color=green 3/16",
   "seed=wrinkled color=yellow 3/16",
@@ -74,50 +70,38 @@ test "masking gives the textbook ratios" {
     ("if A=A/_ then x\nif B=B/_ then x", "t=x 15/16, t=z 1/16"),
     ("if A=A/_ then z\nif B=B/_ then x", "t=z 13/16, t=x 3/16"),
   )
-  progeny = cross("{two_genes}trait t\n{rules}\notherwise z", hybrid, hybrid)
+  progeny = selfed("{two_genes}trait t\n{rules}\notherwise z", hybrid)
   expect progeny.phenotype_lines().join(", ") == expected
 }
 
-expect cross(two_genes, hybrid, hybrid).phenotype_lines() == [" 1/1"]
-
-const usual = Ratio { numerator: 95, denominator: 100 }
-
-fn Progeny.advice(self, wanted: Str) -> Text {
-  match @plan(wanted, usual) {
-    :impossible => "impossible"
-    :sow(trial) => "{trial.seeds} seeds at {trial.chance.text()}"
-    :too_rare(chance) => "too rare at {chance.text()}"
-  }
-}
+expect selfed(two_genes, hybrid).phenotype_lines() == [" 1/1"]
 
 test "a target has all the traits that it names, and any value of the others" {
-  progeny = cross(two_genes + two_traits, hybrid, hybrid)
-  expect progeny.advice("color=green seed=wrinkled") == "47 seeds at 1/16"
-  expect progeny.advice("color=green") == "11 seeds at 1/4"
+  progeny = selfed(two_genes + two_traits, hybrid)
+  expect advice(progeny, "color=green seed=wrinkled") == "47 seeds at 1/16"
+  expect advice(progeny, "color=green") == "11 seeds at 1/4"
 }
 
 test "an offspring's own text plans for both of its arrangements" {
-  progeny = cross(two_genes + "link A B 10%", hybrid, hybrid)
-  expect progeny.advice(each("A=A/a B=B/b", "A=A/a B=b/B")) == "6 seeds at 41/100"
+  progeny = selfed(two_genes + "link A B 10%", hybrid)
+  expect advice(progeny, each("A=A/a B=B/b", "A=A/a B=b/B")) == "6 seeds at 41/100"
 }
 
 test "listing a trait's values changes no odds, and without a list a typo is a new value" {
-  (listed, value, advice) = each(
+  (listed, value, expected) = each(
     ("white purple", "white", "6 seeds at 7/16"),
     ("purple white", "white", "6 seeds at 7/16"),
     ("", "white", "6 seeds at 7/16"),
     ("", "whte", "11 seeds at 1/4"),
   )
-  rules = "if C=c/c then white\nif P=p/p then {value}\notherwise purple"
-  description = "gene C C c\ngene P P p\ntrait flower {listed}\n{rules}"
-  expect cross(description, "C=C/c P=P/p", "C=C/c P=P/p").advice("flower=white") == advice
+  expect advice(selfed(flowers("white", value, listed), "C=C/c P=P/p"), "flower=white") == expected
 }
 
 test "a link on its own line is followed" {
   genes = "gene Color C c\ngene Pollen L l\nlink Color Pollen 1%"
   description = "{genes}\ntrait t\nif Color=c/c Pollen=l/l then x\notherwise y"
   parent = "Color=C/c Pollen=L/l"
-  expect cross(description, parent, parent).advice("t=x") == "11 seeds at 9801/40000"
+  expect advice(selfed(description, parent), "t=x") == "11 seeds at 9801/40000"
 }
 
 test "a rule that earlier ones mask between them is accepted, and its value is impossible" {
@@ -125,24 +109,24 @@ test "a rule that earlier ones mask between them is accepted, and its value is i
   rules = "if Color=C/_ then red\nif Color=c/c then white\nif Height=t/t then dwarf"
   description = "gene Color C c\ngene Height T t\n{about}\n{rules}\notherwise green"
   parent = "Color=C/c Height=T/t"
-  expect cross(description, parent, parent).advice("look=dwarf") == "impossible"
+  expect advice(selfed(description, parent), "look=dwarf") == "impossible"
 }
 
 test "a trait that one parent always overrides is impossible, and its opposite is certain" {
   progeny = cross(two_genes + two_traits, "A=A/A B=B/b", hybrid)
-  expect progeny.advice("seed=wrinkled") == "impossible"
-  expect progeny.advice("seed=round") == "1 seeds at 1/1"
+  expect advice(progeny, "seed=wrinkled") == "impossible"
+  expect advice(progeny, "seed=round") == "1 seeds at 1/1"
 }
 
 test "a target that needs a crossover is impossible only if there never is one" {
-  (apart, advice) = each(
+  (apart, expected) = each(
     ("0", "impossible"),
     ("1%", "598 seeds at 1/200"),
     ("0.000000000000000001", "5991464547107981986 seeds at 1/2000000000000000000"),
     ("1/2000000000000000000", "too rare at 1/4000000000000000000"),
   )
   progeny = cross("{two_genes}link A B {apart}\n{two_traits}", hybrid, "A=a/a B=b/b")
-  expect progeny.advice("seed=round color=green") == advice
+  expect advice(progeny, "seed=round color=green") == expected
 }
 
 test "a target that's written wrongly is refused, and not called impossible" {
@@ -153,13 +137,13 @@ test "a target that's written wrongly is refused, and not called impossible" {
     ("color=round", "color has no value named 'round'"),
     ("color=green color=yellow", "color is given twice"),
   )
-  progeny = cross(two_genes + two_traits, hybrid, hybrid)
-  expect progeny.plan(wanted, usual) fails Problem { message, line: 0 }
+  progeny = selfed(two_genes + two_traits, hybrid)
+  expect progeny.plan(wanted, ratio("95%")) fails Problem { message, line: 0 }
 }
 
 test "a confidence has to be between 0 and 1" {
   (numerator, denominator) = each((0, 1), (1, 1), (95, 1), (1, 0), (-1, 2), (-1, -2))
-  progeny = cross(two_genes + two_traits, hybrid, hybrid)
+  progeny = selfed(two_genes + two_traits, hybrid)
   expect progeny.plan("color=green", Ratio { numerator, denominator }) fails Problem { .. }
 }
 
@@ -182,7 +166,7 @@ test "ten linked genes give chances of over 64 bits, in full" {
   }
 
   description += "trait t\nif {unchanged} then unchanged\nif {zigzag} then zigzag\notherwise mixed"
-  progeny = cross(description, parent, parent)
+  progeny = selfed(description, parent)
   out_of = "4" + "0".repeat(54)
   no_crossover = "26195837965800767521513251809381877144024298050317649/{out_of}"
   every_crossover = "776729912212924625825707371830243649/{out_of}"
@@ -192,6 +176,6 @@ test "ten linked genes give chances of over 64 bits, in full" {
   rarest = progeny.phenotypes()[2]
   expect rarest.traits == "t=zigzag" and rarest.chance.text() == every_crossover
   expect rarest.chance.to_float() == 1.9418247805323116e-19
-  expect progeny.advice("t=unchanged") == "456 seeds at {no_crossover}"
-  expect progeny.advice("t=zigzag") == "too rare at {every_crossover}"
+  expect advice(progeny, "t=unchanged") == "456 seeds at {no_crossover}"
+  expect advice(progeny, "t=zigzag") == "too rare at {every_crossover}"
 }

@@ -1,3 +1,5 @@
+import /tests/helpers { fraction, nat }
+
 const eighth = Ratio { numerator: 1, denominator: 8 }
 
 expect Ratio.parse(each("0.125", ".125", "12.5%", "1/8", "25/200")) == eighth
@@ -19,15 +21,11 @@ test "a decimal is read without rounding" (millionths: u32) {
   expect ratio.numerator * 1_000_000 == Int(millionths) * ratio.denominator
 }
 
-fn fraction(numerator: u64, denominator: u64) -> Fraction {
-  Fraction { numerator: Nat.from_u64(numerator), denominator: Nat.from_u64(denominator) }
-}
-
 expect fraction(18, 32).text() == "9/16"
 expect fraction(4, 4).text() == "1/1"
 expect fraction(18, 32).to_float() == 0.5625
 
-fn raised(base: u64, exponent: Size) -> Nat { Nat.from_u64(base).pow(exponent) }
+fn raised(base: Int, exponent: Size) -> Nat { nat(base).pow(exponent) }
 
 // The digits and doubles from here on were worked out with Python's exact fractions.
 test "a fraction that's over 64 bits in lowest terms keeps every digit" {
@@ -39,19 +37,19 @@ test "a fraction that's over 64 bits in lowest terms keeps every digit" {
 
 test "the zeros inside a long number are written" {
   zeros = each(18, 19, 20, 37, 38, 39, 340)
-  denominator = raised(10, zeros + 1).add(Nat.from_u64(1))
+  denominator = raised(10, zeros + 1).add(nat(1))
   expect Fraction { numerator: raised(10, zeros), denominator }.text()
     == "1{"0".repeat(zeros)}/1{"0".repeat(zeros)}1"
 }
 
 // Running Euclid's algorithm backward from 0/1 gives two numbers with no common factor.
 test "any common factor is taken out" (quotients: List<u64>, factor: List<u64>) {
-  var above = Nat.zero(), below = Nat.from_u64(1)
+  var above = Nat.zero(), below = nat(1)
   for quotient in quotients.first_items(18) {
     (above, below) = (copy below, below.mul(Nat.from_u64(quotient)).add(below).add(above))
   }
 
-  common = Nat.from_limbs(factor.first_items(18)).add(Nat.from_u64(1))
+  common = Nat.from_limbs(factor.first_items(18)).add(nat(1))
   expect Fraction { numerator: above.mul(common), denominator: below.mul(common) }.text()
     == "{above}/{below}"
 }
@@ -60,21 +58,18 @@ test "a double is rounded once, by all of the fraction's bits" {
   // This is halfway between 0.5 and the next double.
   tie = Fraction { numerator: raised(2, 199).add(raised(2, 146)), denominator: raised(2, 200) }
   expect tie.to_float() == 0.5
-  expect Fraction { ..tie, numerator: tie.numerator.add(Nat.from_u64(1)) }.to_float()
-    == 0.5000000000000001
+  expect Fraction { ..tie, numerator: tie.numerator.add(nat(1)) }.to_float() == 0.5000000000000001
 }
 
 test "a chance that's too small for a double gives zero" {
   (exponent, nearest) = each((1022, 2.2250738585072014e-308), (1074, 5.0e-324), (1136, 0.0))
-  expect Fraction { numerator: Nat.from_u64(1), denominator: raised(2, exponent) }.to_float()
-    == nearest
+  expect Fraction { numerator: nat(1), denominator: raised(2, exponent) }.to_float() == nearest
 }
 
-expect Fraction { numerator: raised(2, 1024), denominator: Nat.from_u64(1) }.to_float()
-  == F64.infinity()
+expect Fraction { numerator: raised(2, 1024), denominator: nat(1) }.to_float() == F64.infinity()
 
 test "a fraction has the same text without recursion" (above: Nat, below: Nat, common: Nat) {
   if below.is_zero() or common.is_zero() { return }
-  fraction = Fraction { numerator: above.mul(common), denominator: below.mul(common) }
-  expect fraction.text_without_recursion() == fraction.text()
+  chance = Fraction { numerator: above.mul(common), denominator: below.mul(common) }
+  expect chance.text_without_recursion() == chance.text()
 }

@@ -1,12 +1,12 @@
-import big { Nat }
 import ./gene_map { Gap }
+import /tests/helpers { nat }
 
 test "a map has its genes in order, and neighbors are unlinked unless it says so" {
   crop =
     Crop.compile("\u{feff}# Peas\r\ngene A A a\r\n\ngene B + b1 b2 # three\ngene C +\nlink B A 12%")
   expect crop.genes.map(gene => gene.name) == ["A", "B", "C"]
   expect crop.genes[1].versions == ["+", "b1", "b2"]
-  expect crop.genes[1].gap() == Gap { apart: Nat.from_u64(3), together: Nat.from_u64(22) }
+  expect crop.genes[1].gap() == Gap { apart: nat(3), together: nat(22) }
   expect crop.genes.map(gene => gene.gap().is_linked()) == [false, true, false]
 }
 

@@ -1,6 +1,4 @@
-fn fraction(numerator: u64, denominator: u64) -> Fraction {
-  Fraction { numerator: Nat.from_u64(numerator), denominator: Nat.from_u64(denominator) }
-}
+import /tests/helpers { fraction }
 
 test "a tie counts, up to the largest power that can be one" {
   expect is_power_at_most(fraction(9, 10), 2, 81, 100)
@@ -10,7 +8,7 @@ test "a tie counts, up to the largest power that can be one" {
 }
 
 test "limits just either side of a power are told apart" (step: u8, extra: u8) {
-  base = fraction(1000 - u64(step), 1001)
+  base = fraction(1000 - Int(step), 1001)
   exponent = 64 + Int(extra)
   out_of: u64 = 9_999_999_999_999_999_999
   scaled = base.numerator.pow(exponent).mul(Nat.from_u64(out_of))

@@ -1,17 +1,8 @@
-import big { Nat }
+import /tests/helpers { fraction, ratio }
 
 fn seeds(chance: Str, confidence: Str) -> Int? {
-  ratio = Ratio.parse(chance) else panic("the chance is a ratio")
-  fraction = Fraction {
-    numerator: Nat.from_u64(u64(ratio.numerator)),
-    denominator: Nat.from_u64(u64(ratio.denominator)),
-  }
-
-  seeds_needed(
-    fraction,
-    TrialOptions {},
-    Ratio.parse(confidence) else panic("the confidence is a ratio"),
-  )
+  Ratio { numerator, denominator } = ratio(chance)
+  seeds_needed(fraction(numerator, denominator), TrialOptions {}, ratio(confidence))
 }
 
 // These are in breeders' tables.

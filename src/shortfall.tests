@@ -1,8 +1,4 @@
-fn nat(number: Int) -> Nat { Nat.from_u64(u64(number)) }
-
-fn fraction(numerator: Int, denominator: Int) -> Fraction {
-  Fraction { numerator: nat(numerator), denominator: nat(denominator) }
-}
+import /tests/helpers { fraction, nat }
 
 // A plain model, which sows one seed at a time and counts the trials that have each number of hits.
 fn count_short_trials(seeds: Int, plants: Int, hits: Int, misses: Int) -> Nat {

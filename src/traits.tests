@@ -1,5 +1,6 @@
 import ./crop { Crop }
 import ./input { Problem }
+import /tests/helpers { flowers }
 
 fn with_rules(rules: Str) -> Crop {
   Crop.compile("gene C C c\ngene P P q p\ntrait flower\n{rules}\notherwise red")
@@ -72,28 +73,22 @@ test "values that contain # are refused, and aren't cut down to one value" {
   }
 }
 
-// The trait is on line 3, the second rule's value on line 5, and `otherwise` on line 6.
-fn with_list(listed: Str, second_value: Str) -> Crop {
-  rules = "if C=c/c then white\nif P=p/p then {second_value}\notherwise purple"
-  Crop.compile("gene C C c\ngene P P p\ntrait flower {listed}\n{rules}")
-}
-
-expect with_list("white purple", "whte") fails Problem {
+expect Crop.compile(flowers("white", "whte", listed: "white purple")) fails Problem {
   message: "flower doesn't list a value named 'whte'",
   line: 5,
 }
 
-expect with_list("white purpel", "white") fails Problem {
+expect Crop.compile(flowers("white", "white", listed: "white purpel")) fails Problem {
   message: "flower doesn't list a value named 'purple'",
   line: 6,
 }
 
-expect with_list("white purple red", "white") fails Problem {
+expect Crop.compile(flowers("white", "white", listed: "white purple red")) fails Problem {
   message: "flower lists 'red', but none of its lines gives it",
   line: 3,
 }
 
-expect with_list("white purple white", "white") fails Problem {
+expect Crop.compile(flowers("white", "white", listed: "white purple white")) fails Problem {
   message: "flower lists 'white' twice",
   line: 3,
 }

@@ -1,11 +1,11 @@
 // Tests that a plant belongs to the gene list that it was read or bred with.
 
 import random { Rng }
-import /src/chance { Ratio }
 import /src/crop { Crop }
 import /src/input { Problem }
 import /src/plant { Plant }
 import /odds { Progeny }
+import ./helpers { advice }
 
 const read_it_again = "the plant is from another gene list, so read it again from its text"
 
@@ -14,11 +14,6 @@ fn expect_refused(crop: Crop, stranger: Plant, own: Plant) {
   expect Progeny.of(crop, stranger, own) fails Problem { message: read_it_again, line: 0 }
   expect Progeny.of(crop, own, stranger) fails Problem { message: read_it_again, line: 0 }
   expect Progeny.of(crop, stranger, stranger) fails Problem { message: read_it_again, line: 0 }
-}
-
-fn advice(progeny: Progeny, wanted: Str) -> Text {
-  :sow(trial) = progeny.plan(wanted, Ratio { numerator: 95, denominator: 100 }) else return "none"
-  "{trial.seeds} seeds at {trial.chance.text()}"
 }
 
 const flower = "trait flower\nif Color=c/c then white\notherwise red"

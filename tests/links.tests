@@ -6,6 +6,7 @@ import /src/chance { Fraction }
 import /src/crop { Crop }
 import /src/plant { Plant }
 import /odds { Progeny }
+import ./helpers { kinds_text, nat }
 
 type GeneCount = Int where 3 <= it <= 6
 
@@ -60,8 +61,7 @@ fn Progeny.parts_as_often_as(self, link: Link) -> Bool {
     }
   }
 
-  parted.mul(Nat.from_u64(u64(link.out_of)))
-    == @offspring()[0].chance.denominator.mul(Nat.from_u64(u64(link.apart)))
+  parted.mul(nat(link.out_of)) == @offspring()[0].chance.denominator.mul(nat(link.apart))
 }
 
 test "the offspring part every link's genes just as often as it says" (
@@ -76,8 +76,7 @@ test "the offspring part every link's genes just as often as it says" (
 }
 
 fn outcome(links: [Link], genes: GeneCount) -> List<Text>? {
-  progeny = try test_cross(links, genes)
-  progeny.offspring().map(kind => "{kind.plant.pairs} {kind.chance.text()}")
+  kinds_text(try test_cross(links, genes))
 }
 
 test "the order of the links, and of their genes, changes nothing" (seed: u64, genes: GeneCount) {
@@ -105,7 +104,7 @@ fn figure_that_fits(links: [Link], skip: Link) -> Text? {
   Fraction { numerator: apart, denominator: product(a.out_of, b.out_of) }.text()
 }
 
-fn product(one: Int, other: Int) -> Nat { Nat.from_u64(u64(one)).mul(Nat.from_u64(u64(other))) }
+fn product(one: Int, other: Int) -> Nat { nat(one).mul(nat(other)) }
 
 test "a refusal offers what the two gaps give, whenever both have lines and one is below 50%" (
   seed: u64,

@@ -3,11 +3,12 @@
 
 import big { Nat }
 import random { Rng }
-import /src/chance { Fraction, Ratio }
+import /src/chance { Fraction }
 import /src/crop { Crop }
 import /src/input { Problem }
 import /src/plan { Trial }
 import /odds { Progeny }
+import ./helpers { cross, nat, ratio }
 
 type GeneCount = Int where 1 <= it <= 10
 type Genotype = List<(Int, Int)>
@@ -24,8 +25,6 @@ data Rule { masks: List<Mask>, value: Int }
 data Model { loci: List<Locus>, traits: List<List<Rule>>, mother: Genotype, father: Genotype }
 
 data Meeting { child: Genotype, weight: Nat }
-
-fn nat(number: Int) -> Nat { Nat.from_u64(u64(number)) }
 
 // Each bit of `sides` says which of the parent's two copies of a gene the gamete takes.
 fn Model.gametes(self, parent: Genotype) -> Map<List<Int>, Nat> {
@@ -249,9 +248,8 @@ fn plant_text(plant: Genotype) -> Text {
   List.filled_by(plant.size, at => "G{at}={plant[at].0}/{plant[at].1}").join(" ")
 }
 
-fn Model.cross(self) -> Progeny {
-  crop = Crop.compile(@description())
-  Progeny.of(crop, crop.read_plant(plant_text(@mother)), crop.read_plant(plant_text(@father)))
+fn Model.progeny(self) -> Progeny {
+  cross(@description(), plant_text(@mother), plant_text(@father))
 }
 
 test "the offspring are the model's, each once and in order" (seed: u64, genes: GeneCount) {
@@ -260,7 +258,7 @@ test "the offspring are the model's, each once and in order" (seed: u64, genes: 
   all = model.meetings()
   whole = total(all)
   var unlisted = all.group_by(meeting => model.chromosomes(meeting.child)), order = List<Genotype>()
-  progeny = model.cross()
+  progeny = model.progeny()
   for kind in progeny.offspring() {
     child: Genotype = kind.plant.pairs.map(pair => (pair.left, pair.right))
     alike = unlisted.swap_remove(model.chromosomes(child))
@@ -278,7 +276,7 @@ test "the phenotypes are the model's, with the likeliest first" (seed: u64, gene
   all = model.meetings()
   whole = total(all)
   var unlisted = all.group_by(meeting => model.phenotype(meeting.child)), previous = copy whole
-  for phenotype in model.cross().phenotypes() {
+  for phenotype in model.progeny().phenotypes() {
     meetings = unlisted.swap_remove(phenotype.traits) else panic("the model has this phenotype")
     expect is_share(phenotype.chance, meetings, whole)
     expect total(meetings).compare(previous) <= 0
@@ -292,7 +290,7 @@ test "the plan for one or more traits is the model's" (seed: u64, genes: GeneCou
   var rng = random.new(seed)
   model = Model.draw(edit rng, genes)
   all = model.meetings()
-  progeny = model.cross()
+  progeny = model.progeny()
   for count in 1..=model.traits.size {
     // Most values are ones that some seed shows, so that it's their combination that's in doubt.
     abouts = draw_places(edit rng, count, model.traits.size)
@@ -310,7 +308,7 @@ test "the plan for one or more traits is the model's" (seed: u64, genes: GeneCou
 
     // 90% takes about 2.3026 wanted plants on average, when they're rare.
     in_most_seeds = total(met).mul(nat(Int.max_value())).mul(nat(1000))
-    match progeny.plan(wanted, Ratio { numerator: 9, denominator: 10 }) {
+    match progeny.plan(wanted, ratio("90%")) {
       :impossible => expect met.is_empty()
       :sow(trial) => {
         expect is_share(trial.chance, met, total(all))
@@ -331,7 +329,7 @@ test "however many rules a trait has, the first that applies decides" (seed: u64
   model.traits = List.filled_by(2, _ => draw_long_trait(edit rng, model.loci))
   all = model.meetings()
   whole = total(all)
-  progeny = model.cross()
+  progeny = model.progeny()
   phenotypes = progeny.phenotypes()
   expected = all.group_by(meeting => model.phenotype(meeting.child))
   expect phenotypes.size == expected.size
@@ -340,10 +338,8 @@ test "however many rules a trait has, the first that applies decides" (seed: u64
   }
 
   wanted = phenotypes[rng.below(phenotypes.size)]
-  expect progeny.plan(wanted.traits, Ratio { numerator: 9, denominator: 10 }) is :sow(Trial {
-    chance,
-    ..,
-  }) | :too_rare(chance) and chance == wanted.chance
+  plan = progeny.plan(wanted.traits, ratio("90%"))
+  expect plan is :sow(Trial { chance, .. }) | :too_rare(chance) and chance == wanted.chance
 }
 
 test "the chance of some genes, with or without a trait, is the model's" (
@@ -353,7 +349,7 @@ test "the chance of some genes, with or without a trait, is the model's" (
   var rng = random.new(seed)
   model = Model.draw(edit rng, genes)
   all = model.meetings()
-  progeny = model.cross()
+  progeny = model.progeny()
   for _ in 0..4 {
     masks = draw_rule(edit rng, model.loci).masks
     var words = masks.map(mask => mask.text())
@@ -365,7 +361,7 @@ test "the chance of some genes, with or without a trait, is the model's" (
     }
 
     rng.shuffle(edit words)
-    match progeny.plan(words.join(" "), Ratio { numerator: 9, denominator: 10 }) {
+    match progeny.plan(words.join(" "), ratio("90%")) {
       :impossible => expect met.is_empty()
       :sow(Trial { chance, .. }) | :too_rare(chance) => {
         expect not met.is_empty() and is_share(chance, met, total(all))
