@@ -97,13 +97,6 @@ test "listing a trait's values changes no odds, and without a list a typo is a n
   expect advice(selfed(flowers("white", value, listed), "C=C/c P=P/p"), "flower=white") == expected
 }
 
-test "a link on its own line is followed" {
-  genes = "gene Color C c\ngene Pollen L l\nlink Color Pollen 1%"
-  description = "{genes}\ntrait t\nif Color=c/c Pollen=l/l then x\notherwise y"
-  parent = "Color=C/c Pollen=L/l"
-  expect advice(selfed(description, parent), "t=x") == "11 seeds at 9801/40000"
-}
-
 test "a rule that earlier ones mask between them is accepted, and its value is impossible" {
   about = each("trait look", "trait look red white dwarf green")
   rules = "if Color=C/_ then red\nif Color=c/c then white\nif Height=t/t then dwarf"

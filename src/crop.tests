@@ -1,5 +1,5 @@
 import ./gene_map { Gap }
-import /tests/helpers { nat }
+import /tests/helpers { nat, problem_with }
 
 test "a map has its genes in order, and neighbors are unlinked unless it says so" {
   crop =
@@ -15,30 +15,6 @@ test "a link can be anywhere from complete to absent" {
   crop = Crop.compile("gene A A a\ngene B B b\nlink A B {chance}")
   expect crop.genes[1].gap().is_linked() == is_linked
 }
-
-// Returns the problem with some lines, which follow three genes and so begin at line 4.
-fn problem_with(lines: Str) -> Text {
-  _ = Crop.compile("gene A A a\ngene B B b\ngene C C c\n{lines}") catch problem {
-    return "{problem.line}: {problem.message}"
-  }
-
-  "accepted"
-}
-
-expect problem_with("genes D D d") == "4: a line can't begin with 'genes'"
-expect problem_with(each("gene", "gene D")) == "4: expected 'gene NAME VERSION...'"
-expect problem_with("gene A x") == "4: there's already a gene named 'A'"
-expect problem_with("gene D d d") == "4: D already has a version named 'd'"
-expect problem_with(each("gene D _", "gene D D/d", "gene D=E d")).contains("can't be a name")
-
-expect problem_with("gene D D\u{a0}d")
-  == "4: a name can't contain U+00A0, which is a space or a control character"
-
-expect problem_with("gene D B\u{200b}")
-  == "4: 'B\u{200b}' looks like a word on line 2, but has other characters"
-
-expect problem_with("link A B 1%# close")
-  == "4: '1%#' can't contain #, and a comment needs a space before it"
 
 expect problem_with("link A B") == "4: expected 'link GENE GENE CHANCE'"
 expect problem_with("link A D 1%") == "4: there's no gene named 'D'"
@@ -133,32 +109,5 @@ expect problem_with("trait t\nif A=_/_ then x") == "5: 'A=_/_' has to name a ver
 expect problem_with("trait t\nif A=A/b then x") == "5: A has no version named 'b'"
 expect problem_with("trait t\nif A=A/_ A=a/_ then x").contains("second condition on that gene")
 
-expect problem_with("trait t x {each("_", "x=y", "x/y")}\notherwise x").contains("can't be a name")
-
 expect problem_with("trait t\nif {each("then x", "A=a/a x", "A=a/a then")}")
   .starts_with("5: expected 'if")
-
-expect problem_with(each("trait t=u", "trait t\notherwise x=y", "trait t\nif A=a/a then x=y"))
-  .contains("can't be a name")
-
-test "a link after a stray line break is refused, and isn't lost in the line before it" {
-  lines = each("# close\rlink A B 1%", "# close\u{2028}link A B 1%", "gene D D d\rlink A B 1%")
-  expect problem_with(lines).starts_with("4: a line has to end with LF or CR LF, and not with U+")
-}
-
-test "a link at the end of a gene's line is refused, and isn't read as more versions" {
-  rest = "trait t\nif Color=c/c Pollen=l/l then x\notherwise y"
-  expect Crop.compile(
-    "gene Color C c\ngene Pollen L l link Color Pollen 1%\n{rest}"
-  ) fails Problem {
-    message: "'link' can't be a version's name, so it has to begin a new line",
-    line: 2,
-  }
-}
-
-expect Crop.compile("gene Stem Link linked").genes[0].versions == ["Link", "linked"]
-
-test "a mistyped link at the end of a gene's line is read as more versions" {
-  crop = Crop.compile("gene Color C c\ngene Pollen L l Link Color Pollen 1%")
-  expect crop.genes[1].versions.size == 6 and crop.genes[1].link is none
-}

@@ -51,28 +51,6 @@ test "a gene with only one version can't tell two rules apart" {
   ) fails Problem { line: 5, message: _ }
 }
 
-test "a value that only looks like another is refused, and doesn't take some of its odds" {
-  // These are a pasted no-break space, a C string's last byte, a zero-width space and a loose
-  // accent.
-  (one, other) = each(
-    ("white", "white\u{a0}"),
-    ("white", "white\u{0}"),
-    ("white", "wh\u{200b}ite"),
-    ("gr\u{fc}n", "gru\u{308}n"),
-  )
-  expect with_rules("if C=c/c then {one}\nif P=p/p then {other}") fails Problem {
-    line: 5,
-    message: _,
-  }
-}
-
-test "values that contain # are refused, and aren't cut down to one value" {
-  expect with_rules("if C=c/c then shade#1\nif P=p/p then shade#2") fails Problem {
-    line: 4,
-    message: _,
-  }
-}
-
 expect Crop.compile(flowers("white", "whte", listed: "white purple")) fails Problem {
   message: "flower doesn't list a value named 'whte'",
   line: 5,

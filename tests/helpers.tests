@@ -23,6 +23,27 @@ pub fn flowers(first: Str, second: Str, listed: Str = "") -> Text {
   "gene C C c\ngene P P p\ntrait flower {listed}\n{rules}"
 }
 
+// Each of these has two names, X and Y, where the same name would mean something else.
+pub const places_for_two_names = [
+  "gene X a b\ngene Y a b",
+  "gene A X Y",
+  "gene A a b\ntrait X\notherwise v\ntrait Y\notherwise v",
+  "gene A a b\ntrait t\nif A=a/a then X\nif A=b/b then Y\notherwise v",
+  "gene A a b\ntrait t\nif A=a/a then X\notherwise Y",
+  "gene A a b\ntrait t X Y\nif A=a/a then X\notherwise Y",
+]
+
+pub fn with_names(description: Str, one: Str, other: Str) -> Text {
+  description.split('X').map(piece => piece.replace("Y", other)).join(one)
+}
+
+// Returns the problem with some lines, which follow `three_genes` and so begin at line 4.
+pub fn problem_with(lines: Str) -> Text {
+  _ = Crop.compile(three_genes + lines) catch problem { return "{problem.line}: {problem.message}" }
+
+  "accepted"
+}
+
 pub fn cross(description: [u8], first: Str, second: Str) -> Progeny {
   crop = Crop.compile(description)
   Progeny.of(crop, crop.read_plant(first), crop.read_plant(second))
