@@ -34,14 +34,6 @@ test "an offspring can be the next parent" {
   expect second.offspring().map(kind => kind.chance.text()) == ["1/20", "9/20", "9/20", "1/20"]
 }
 
-test "a parent from a crop with fewer genes is refused" {
-  crop = Crop.compile(two_genes)
-  ours = crop.read_plant(hybrid)
-  stranger = Crop.compile("gene A A a").read_plant("A=A/a")
-  expect Progeny.of(crop, ours, stranger) fails Problem { .. }
-  expect Progeny.of(crop, stranger, ours) fails Problem { .. }
-}
-
 fn Progeny.phenotype_lines(self) -> List<Text> {
   @phenotypes().map(phenotype => "{phenotype.traits} {phenotype.chance.text()}")
 }

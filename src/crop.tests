@@ -23,70 +23,6 @@ expect problem_with("link A B 50%\nlink B A 2%") == "5: B and A are already link
 expect problem_with("link A B -1%").starts_with("4: '-1%' isn't a chance")
 expect problem_with("link A B {each("50.1%", "2/3", "12")}").contains("is over 50%")
 
-expect problem_with("link A B 10%\nlink A C 51%").starts_with("5: 51% is over 50%")
-expect problem_with("link A B 10%\nlink A C 26%\nlink C A 26%") == "6: C and A are already linked"
-
-expect problem_with("gene D D d\nlink A B 10%\nlink B C 20%\nlink A D 38%")
-  == "7: A and D aren't neighbors, and a link can skip only one gene"
-
-test "a skipping link needs a line below 50% for one of its gaps" {
-  lines = each(
-    "link A C 1%",
-    "link A C 26%",
-    "link A C 50%\nlink A B 50%",
-    "link A C 50%\nlink A B 50%\nlink B C 50%",
-  )
-  expect problem_with(lines) == "4: one of A and C needs its own link to B, below 50%"
-}
-
-test "a gap that's only worked out doesn't count as having a line" {
-  expect problem_with("gene D D d\nlink A B 10%\nlink A C 26%\nlink B D 35%")
-    == "7: one of B and D needs its own link to C, below 50%"
-}
-
-test "a skipping link can't be below one of its gaps" {
-  expect problem_with("link A B 10%\nlink A C 9.99%")
-    == "5: A and C can't part less often than A and B do"
-  expect problem_with("link A C 0\nlink B C 10%")
-    == "4: A and C can't part less often than B and C do"
-}
-
-const disagrees = "this link disagrees with the links from A and C to B, which give exactly"
-
-test "three figures have to agree exactly" {
-  (gap, figure) = each(
-    ("0", "1/10"),
-    ("16%", "57/250"),
-    ("0.200000000000000001", "325000000000000001/1250000000000000000"),
-    ("50%", "1/2"),
-  )
-  expect problem_with("link A B 10%\nlink A C 26%\nlink B C {gap}") == "5: {disagrees} {figure}"
-  expect problem_with("link A B 50%\nlink A C 26%\nlink B C 20%") == "5: {disagrees} 1/2"
-}
-
-test "a skipping link that disagrees with both gaps' lines is told what would fit" {
-  (lines, line, figure) = each(
-    ("link A B 12.3%\nlink B C 8.1%\nlink A C 18.4%", 6, "92037/500000"),
-    ("link A B 10%\nlink B C 20%\nlink A C 25%", 6, "13/50"),
-    ("link A B 10%\nlink B C 20%\nlink A C 5%", 6, "13/50"),
-    ("link A C 40%\nlink A B 10%\nlink B C 50%", 4, "1/2"),
-    ("link A B 0\nlink B C 0\nlink C A 1%", 6, "0/1"),
-  )
-  expect problem_with(lines) == "{line}: {disagrees} {figure}"
-}
-
-test "of two skipping links that work out one gap differently, the later is refused" {
-  skips = each("link A C 26%\nlink B D 36%", "link B D 36%\nlink A C 26%")
-  expect problem_with("gene D D d\n{skips}\nlink A B 10%\nlink C D 25%")
-    == "6: this link gives B and C a different chance than another link does"
-}
-
-test "a skipping link is judged after each line by itself, and before what a trait lacks" {
-  expect problem_with("link A C 26%\nlink A B ten").starts_with("5: 'ten' isn't a chance")
-  expect problem_with("link A C 26%\ntrait t").starts_with("4: one of A and C")
-  expect problem_with("trait t x y\notherwise x\nlink A C 26%").starts_with("6: one of A and C")
-}
-
 expect Crop.compile("# nothing") fails Problem { message: "the map has no genes", line: 0 }
 expect Crop.compile([0xe9]) fails Problem { message: "the text isn't UTF-8", line: 0 }
 

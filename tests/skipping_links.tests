@@ -1,8 +1,8 @@
-// Tests links that skip a gene, from text to answer.
+// Tests links that skip a gene: the odds that they give, and then the ones that are refused. These
+// are worked examples, and generated_links.tests has the rules for any set of links.
 
-import /src/crop { Crop }
 import /odds { Progeny }
-import ./helpers { advice, buys, cross, kinds_text, selfed, three_genes }
+import ./helpers { advice, buys, cross, kinds_text, problem_with, selfed, three_genes }
 
 const hybrid = "A=A/a B=B/b C=C/c"
 const tester = "A=a/a B=b/b C=c/c"
@@ -79,10 +79,66 @@ test "two skipping links may work out the same gap, if they agree" {
   expect advice(progeny, "B=B/b C=c/c") == "29 seeds at 1/10"
 }
 
-test "plants that were kept stay accepted when a skipping link is added" {
-  before = Crop.compile(three_genes + "link A B 10%")
-  after = Crop.compile(three_genes + "link A B 10%\nlink A C 26%")
-  progeny = Progeny.of(after, before.read_plant(hybrid), before.read_plant(tester))
-  expect advice(progeny, "A=A/a C=c/c") == "22 seeds at 13/100"
-  expect after.write_plant(cross_of_three("link A B 10%").offspring()[0].plant) == hybrid
+expect problem_with("link A B 10%\nlink A C 51%").starts_with("5: 51% is over 50%")
+expect problem_with("link A B 10%\nlink A C 26%\nlink C A 26%") == "6: C and A are already linked"
+
+expect problem_with("gene D D d\nlink A B 10%\nlink B C 20%\nlink A D 38%")
+  == "7: A and D aren't neighbors, and a link can skip only one gene"
+
+test "a skipping link needs a line below 50% for one of its gaps" {
+  lines = each(
+    "link A C 1%",
+    "link A C 26%",
+    "link A C 50%\nlink A B 50%",
+    "link A C 50%\nlink A B 50%\nlink B C 50%",
+  )
+  expect problem_with(lines) == "4: one of A and C needs its own link to B, below 50%"
+}
+
+test "a gap that's only worked out doesn't count as having a line" {
+  expect problem_with("gene D D d\nlink A B 10%\nlink A C 26%\nlink B D 35%")
+    == "7: one of B and D needs its own link to C, below 50%"
+}
+
+test "a skipping link can't be below one of its gaps" {
+  expect problem_with("link A B 10%\nlink A C 9.99%")
+    == "5: A and C can't part less often than A and B do"
+  expect problem_with("link A C 0\nlink B C 10%")
+    == "4: A and C can't part less often than B and C do"
+}
+
+const disagrees = "this link disagrees with the links from A and C to B, which give exactly"
+
+test "three figures have to agree exactly" {
+  (gap, figure) = each(
+    ("0", "1/10"),
+    ("16%", "57/250"),
+    ("0.200000000000000001", "325000000000000001/1250000000000000000"),
+    ("50%", "1/2"),
+  )
+  expect problem_with("link A B 10%\nlink A C 26%\nlink B C {gap}") == "5: {disagrees} {figure}"
+  expect problem_with("link A B 50%\nlink A C 26%\nlink B C 20%") == "5: {disagrees} 1/2"
+}
+
+test "a skipping link that disagrees with both gaps' lines is told what would fit" {
+  (lines, line, figure) = each(
+    ("link A B 12.3%\nlink B C 8.1%\nlink A C 18.4%", 6, "92037/500000"),
+    ("link A B 10%\nlink B C 20%\nlink A C 25%", 6, "13/50"),
+    ("link A B 10%\nlink B C 20%\nlink A C 5%", 6, "13/50"),
+    ("link A C 40%\nlink A B 10%\nlink B C 50%", 4, "1/2"),
+    ("link A B 0\nlink B C 0\nlink C A 1%", 6, "0/1"),
+  )
+  expect problem_with(lines) == "{line}: {disagrees} {figure}"
+}
+
+test "of two skipping links that work out one gap differently, the later is refused" {
+  skips = each("link A C 26%\nlink B D 36%", "link B D 36%\nlink A C 26%")
+  expect problem_with("gene D D d\n{skips}\nlink A B 10%\nlink C D 25%")
+    == "6: this link gives B and C a different chance than another link does"
+}
+
+test "a skipping link is judged after each line by itself, and before what a trait lacks" {
+  expect problem_with("link A C 26%\nlink A B ten").starts_with("5: 'ten' isn't a chance")
+  expect problem_with("link A C 26%\ntrait t").starts_with("4: one of A and C")
+  expect problem_with("trait t x y\notherwise x\nlink A C 26%").starts_with("6: one of A and C")
 }

@@ -4,11 +4,10 @@ import big { Nat }
 import random { Rng }
 import /src/chance { Fraction }
 import /src/crop { Crop }
-import /src/plant { Plant }
 import /odds { Progeny }
 import ./helpers { kinds_text, nat }
 
-type GeneCount = Int where 3 <= it <= 6
+pub type FewGenes = Int where 3 <= it <= 6
 
 data Link { one: Int, other: Int, apart: Int, out_of: Int }
 
@@ -16,7 +15,7 @@ data Link { one: Int, other: Int, apart: Int, out_of: Int }
 const gap_percents = [0, 10, 20, 25, 50]
 const skip_percents = [10, 20, 26, 30, 35, 50]
 
-fn draw_links(edit rng: Rng, genes: GeneCount) -> List<Link> {
+fn draw_links(edit rng: Rng, genes: FewGenes) -> List<Link> {
   var links = List<Link>()
   for at in 1..genes {
     if rng.below(3) > 0 {
@@ -39,14 +38,21 @@ fn lengthen(edit links: [Link], edit rng: Rng) {
   }
 }
 
-fn describe(links: [Link], genes: GeneCount) -> Text {
+fn describe(links: [Link], genes: FewGenes) -> Text {
   lines = List.filled_by(genes, at => "gene G{at} 0 1")
     + links.map(link => "link G{link.one} G{link.other} {link.apart}/{link.out_of}")
   lines.join("\n")
 }
 
+// Draws links until a crop accepts them.
+pub fn draw_crop(edit rng: Rng, genes: FewGenes) -> Crop {
+  loop {
+    return Crop.compile(describe(draw_links(edit rng, genes), genes)) catch _ { continue }
+  }
+}
+
 // Crosses a hybrid with a tester, or returns none if the crop is refused.
-fn test_cross(links: [Link], genes: GeneCount) -> Progeny? {
+fn test_cross(links: [Link], genes: FewGenes) -> Progeny? {
   crop = Crop.compile(describe(links, genes)) catch _ { return none }
   hybrid = crop.read_plant(List.filled_by(genes, at => "G{at}=0/1").join(" "))
   tester = crop.read_plant(List.filled_by(genes, at => "G{at}=1/1").join(" "))
@@ -64,10 +70,7 @@ fn Progeny.parts_as_often_as(self, link: Link) -> Bool {
   parted.mul(nat(link.out_of)) == @offspring()[0].chance.denominator.mul(nat(link.apart))
 }
 
-test "the offspring part every link's genes just as often as it says" (
-  seed: u64,
-  genes: GeneCount,
-) {
+test "the offspring part every link's genes just as often as it says" (seed: u64, genes: FewGenes) {
   var rng = random.new(seed)
   var links = draw_links(edit rng, genes)
   if each(false, true) { lengthen(edit links, edit rng) }
@@ -75,11 +78,11 @@ test "the offspring part every link's genes just as often as it says" (
   for link in links { expect progeny.parts_as_often_as(link) }
 }
 
-fn outcome(links: [Link], genes: GeneCount) -> List<Text>? {
+fn outcome(links: [Link], genes: FewGenes) -> List<Text>? {
   kinds_text(try test_cross(links, genes))
 }
 
-test "the order of the links, and of their genes, changes nothing" (seed: u64, genes: GeneCount) {
+test "the order of the links, and of their genes, changes nothing" (seed: u64, genes: FewGenes) {
   var rng = random.new(seed)
   var links = draw_links(edit rng, genes)
   expected = outcome(links, genes)
@@ -108,7 +111,7 @@ fn product(one: Int, other: Int) -> Nat { nat(one).mul(nat(other)) }
 
 test "a refusal offers what the two gaps give, whenever both have lines and one is below 50%" (
   seed: u64,
-  genes: GeneCount,
+  genes: FewGenes,
 ) {
   var rng = random.new(seed)
   for _ in 0..10 {
@@ -123,38 +126,6 @@ test "a refusal offers what the two gaps give, whenever both have lines and one 
   }
 }
 
-fn draw_crop(edit rng: Rng, genes: GeneCount) -> Crop {
-  loop {
-    return Crop.compile(describe(draw_links(edit rng, genes), genes)) catch _ { continue }
-  }
-}
-
-fn draw_true_breeder(edit rng: Rng, crop: Crop) -> Plant {
-  words = crop.genes.map(gene => "{gene.name}={["0/0", "1/1"][rng.below(2)]}")
-  crop.read_plant(words.join(" "))
-}
-
-test "a kept offspring breeds rightly after any edit that links no unlinked genes" (
-  seed: u64,
-  genes: GeneCount,
-) {
-  var rng = random.new(seed)
-  before = draw_crop(edit rng, genes)
-  (mother, father) = (draw_true_breeder(edit rng, before), draw_true_breeder(edit rng, before))
-  kept = Progeny.of(before, mother, father).offspring()[0].plant
-  for _ in 0..5 {
-    after = draw_crop(edit rng, genes)
-    bred_again = Progeny.of(after, mother, father).offspring()[0].plant
-    from_kept = Progeny.of(after, kept, mother)
-    is_warned_of = any at, gene in after.genes {
-      gene.gap().is_linked() and not before.genes[at].gap().is_linked()
-    }
-
-    expect is_warned_of
-      or from_kept.offspring() == Progeny.of(after, bred_again, mother).offspring()
-  }
-}
-
 // Any gap that those percentages can give is a whole number of these parts.
 const parts = 1200
 
@@ -164,7 +135,7 @@ fn figure(links: [Link], one: Int, other: Int) -> Int? {
 }
 
 // A plain model, which works nothing out. It tries every figure for each gap that has no line.
-fn can_be_followed(links: [Link], genes: GeneCount) -> Bool {
+fn can_be_followed(links: [Link], genes: FewGenes) -> Bool {
   // These are the figures that the gap before this one can have.
   var earlier: List<Int> = [0]
   for at in 1..genes {
@@ -184,7 +155,7 @@ fn can_be_followed(links: [Link], genes: GeneCount) -> Bool {
   true
 }
 
-test "a crop is accepted exactly when its links can be followed" (seed: u64, genes: GeneCount) {
+test "a crop is accepted exactly when its links can be followed" (seed: u64, genes: FewGenes) {
   var rng = random.new(seed)
   for _ in 0..5 {
     links = draw_links(edit rng, genes)

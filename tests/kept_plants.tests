@@ -1,11 +1,13 @@
-// Tests that a plant belongs to the gene list that it was read or bred with.
+// Tests plants and offspring that are kept across an edit to their crop. Each belongs to the gene
+// list that it was read or bred with, whatever the links.
 
 import random { Rng }
 import /src/crop { Crop }
 import /src/input { Problem }
 import /src/plant { Plant }
 import /odds { Progeny }
-import ./helpers { advice }
+import ./generated_links { FewGenes, draw_crop }
+import ./helpers { advice, cross, three_genes, two_genes }
 
 const read_it_again = "the plant is from another gene list, so read it again from its text"
 
@@ -17,6 +19,14 @@ fn expect_refused(crop: Crop, stranger: Plant, own: Plant) {
 }
 
 const flower = "trait flower\nif Color=c/c then white\notherwise red"
+
+test "a parent from a crop with fewer genes is refused" {
+  crop = Crop.compile(two_genes)
+  ours = crop.read_plant("A=A/a B=B/b")
+  stranger = Crop.compile("gene A A a").read_plant("A=A/a")
+  expect Progeny.of(crop, ours, stranger) fails Problem { .. }
+  expect Progeny.of(crop, stranger, ours) fails Problem { .. }
+}
 
 test "a plant is refused once its gene has a new version, until it's read again" {
   kept = Crop.compile("gene Color C c\n{flower}").read_plant("Color=C/c")
@@ -60,30 +70,6 @@ test "a crop with the same list accepts a plant, whatever its links, traits and 
   )
   progeny = Progeny.of(second, first.read_plant("A=A/a B=B/b"), first.read_plant("A=a/a B=b/b"))
   expect advice(progeny, "t=x") == "6 seeds at 9/20"
-}
-
-test "an offspring that was bred before a link was added stays accepted" {
-  before = Crop.compile("gene A A a\ngene B B b")
-  bred = Progeny.of(before, before.read_plant("A=A/A B=b/b"), before.read_plant("A=a/a B=B/B"))
-  kept = bred.offspring()[0].plant
-  linked = Crop.compile("gene A A a\ngene B B b\nlink A B 10%")
-  expect linked.write_plant(kept) == "A=A/a B=B/b"
-  expect Progeny.of(linked, kept, kept) succeeds
-}
-
-test "an offspring that was kept across a lowered or a skipping link has to be bred again" {
-  genes = "gene A A a\ngene B B b\ngene C C c\nlink A B 10%"
-  (link, edited) = each(("link B C 50%", "link B C 20%"), ("", "link A C 26%"))
-  (before, after) = (Crop.compile("{genes}\n{link}"), Crop.compile("{genes}\n{edited}"))
-  (mother, father) =
-    (before.read_plant("A=A/A B=B/B C=c/c"), before.read_plant("A=a/a B=b/b C=C/C"))
-  kept = Progeny.of(before, mother, father).offspring()[0].plant
-  bred_again = Progeny.of(after, mother, father).offspring()[0].plant
-  tester = after.read_plant("A=a/a B=b/b C=c/c")
-  expect advice(Progeny.of(after, bred_again, tester), "B=b/b C=c/c") == "29 seeds at 1/10"
-
-  // README.md warns of this.
-  expect advice(Progeny.of(after, kept, tester), "B=b/b C=c/c") == "6 seeds at 2/5"
 }
 
 // Each gene's name, and then its versions.
@@ -181,5 +167,65 @@ test "lists that differ only in where a name or a gene ends are told apart" {
   expect lists.size == 21
   for genes in lists {
     for other in lists { expect_accepted_only_by_its_list(genes, other) }
+  }
+}
+
+test "an offspring that was bred before a link was added stays accepted" {
+  before = Crop.compile("gene A A a\ngene B B b")
+  bred = Progeny.of(before, before.read_plant("A=A/A B=b/b"), before.read_plant("A=a/a B=B/B"))
+  kept = bred.offspring()[0].plant
+  linked = Crop.compile("gene A A a\ngene B B b\nlink A B 10%")
+  expect linked.write_plant(kept) == "A=A/a B=B/b"
+  expect Progeny.of(linked, kept, kept) succeeds
+}
+
+test "plants that were kept stay accepted when a skipping link is added" {
+  (hybrid, tester) = ("A=A/a B=B/b C=C/c", "A=a/a B=b/b C=c/c")
+  before = Crop.compile(three_genes + "link A B 10%")
+  after = Crop.compile(three_genes + "link A B 10%\nlink A C 26%")
+  progeny = Progeny.of(after, before.read_plant(hybrid), before.read_plant(tester))
+  expect advice(progeny, "A=A/a C=c/c") == "22 seeds at 13/100"
+  kept = cross(three_genes + "link A B 10%", hybrid, tester).offspring()[0].plant
+  expect after.write_plant(kept) == hybrid
+}
+
+test "an offspring that was kept across a lowered or a skipping link has to be bred again" {
+  genes = "gene A A a\ngene B B b\ngene C C c\nlink A B 10%"
+  (link, edited) = each(("link B C 50%", "link B C 20%"), ("", "link A C 26%"))
+  (before, after) = (Crop.compile("{genes}\n{link}"), Crop.compile("{genes}\n{edited}"))
+  (mother, father) =
+    (before.read_plant("A=A/A B=B/B C=c/c"), before.read_plant("A=a/a B=b/b C=C/C"))
+  kept = Progeny.of(before, mother, father).offspring()[0].plant
+  bred_again = Progeny.of(after, mother, father).offspring()[0].plant
+  tester = after.read_plant("A=a/a B=b/b C=c/c")
+  expect advice(Progeny.of(after, bred_again, tester), "B=b/b C=c/c") == "29 seeds at 1/10"
+
+  // README.md warns of this.
+  expect advice(Progeny.of(after, kept, tester), "B=b/b C=c/c") == "6 seeds at 2/5"
+}
+
+fn draw_true_breeder(edit rng: Rng, crop: Crop) -> Plant {
+  words = crop.genes.map(gene => "{gene.name}={["0/0", "1/1"][rng.below(2)]}")
+  crop.read_plant(words.join(" "))
+}
+
+test "a kept offspring breeds rightly after any edit that links no unlinked genes" (
+  seed: u64,
+  genes: FewGenes,
+) {
+  var rng = random.new(seed)
+  before = draw_crop(edit rng, genes)
+  (mother, father) = (draw_true_breeder(edit rng, before), draw_true_breeder(edit rng, before))
+  kept = Progeny.of(before, mother, father).offspring()[0].plant
+  for _ in 0..5 {
+    after = draw_crop(edit rng, genes)
+    bred_again = Progeny.of(after, mother, father).offspring()[0].plant
+    from_kept = Progeny.of(after, kept, mother)
+    is_warned_of = any at, gene in after.genes {
+      gene.gap().is_linked() and not before.genes[at].gap().is_linked()
+    }
+
+    expect is_warned_of
+      or from_kept.offspring() == Progeny.of(after, bred_again, mother).offspring()
   }
 }
