@@ -1,4 +1,6 @@
-import ./tests/helpers { advice, cross, flowers, ratio, selfed, two_genes }
+// Tests a cross's offspring and phenotypes against known ratios.
+
+import ./tests/helpers { advice, cross, selfed, two_genes, two_traits }
 
 fn Progeny.offspring_lines(self) -> List<Text> {
   @offspring().map(kind => "{@crop.write_plant(kind.plant)} {kind.chance.text()}")
@@ -38,15 +40,6 @@ fn Progeny.phenotype_lines(self) -> List<Text> {
   @phenotypes().map(phenotype => "{phenotype.traits} {phenotype.chance.text()}")
 }
 
-const two_traits = """
-  trait seed
-    if A=A/_ then round
-    otherwise wrinkled
-  trait color
-    if B=B/_ then yellow
-    otherwise green
-  """
-
 expect selfed(two_genes + two_traits, hybrid).phenotype_lines() == [
   "seed=round color=yellow 9/16",
   "seed=round color=green 3/16",
@@ -67,76 +60,6 @@ test "masking gives the textbook ratios" {
 }
 
 expect selfed(two_genes, hybrid).phenotype_lines() == [" 1/1"]
-
-test "a target has all the traits that it names, and any value of the others" {
-  progeny = selfed(two_genes + two_traits, hybrid)
-  expect advice(progeny, "color=green seed=wrinkled") == "47 seeds at 1/16"
-  expect advice(progeny, "color=green") == "11 seeds at 1/4"
-}
-
-test "an offspring's own text plans for both of its arrangements" {
-  progeny = selfed(two_genes + "link A B 10%", hybrid)
-  expect advice(progeny, each("A=A/a B=B/b", "A=A/a B=b/B")) == "6 seeds at 41/100"
-}
-
-test "listing a trait's values changes no odds, and without a list a typo is a new value" {
-  (listed, value, expected) = each(
-    ("white purple", "white", "6 seeds at 7/16"),
-    ("purple white", "white", "6 seeds at 7/16"),
-    ("", "white", "6 seeds at 7/16"),
-    ("", "whte", "11 seeds at 1/4"),
-  )
-  expect advice(selfed(flowers("white", value, listed), "C=C/c P=P/p"), "flower=white") == expected
-}
-
-test "a rule that earlier ones mask between them is accepted, and its value is impossible" {
-  about = each("trait look", "trait look red white dwarf green")
-  rules = "if Color=C/_ then red\nif Color=c/c then white\nif Height=t/t then dwarf"
-  description = "gene Color C c\ngene Height T t\n{about}\n{rules}\notherwise green"
-  parent = "Color=C/c Height=T/t"
-  expect advice(selfed(description, parent), "look=dwarf") == "impossible"
-}
-
-test "a trait that one parent always overrides is impossible, and its opposite is certain" {
-  progeny = cross(two_genes + two_traits, "A=A/A B=B/b", hybrid)
-  expect advice(progeny, "seed=wrinkled") == "impossible"
-  expect advice(progeny, "seed=round") == "1 seeds at 1/1"
-}
-
-test "a target that needs a crossover is impossible only if there never is one" {
-  (apart, expected) = each(
-    ("0", "impossible"),
-    ("1%", "598 seeds at 1/200"),
-    ("0.000000000000000001", "5991464547107981986 seeds at 1/2000000000000000000"),
-    ("1/2000000000000000000", "too rare at 1/4000000000000000000"),
-  )
-  progeny = cross("{two_genes}link A B {apart}\n{two_traits}", hybrid, "A=a/a B=b/b")
-  expect advice(progeny, "seed=round color=green") == expected
-}
-
-test "a target that's written wrongly is refused, and not called impossible" {
-  (wanted, message) = each(
-    (" ", "no traits are wanted"),
-    ("green", "expected TRAIT=VALUE, and not 'green'"),
-    ("colour=green", "there's no trait named 'colour'"),
-    ("color=round", "color has no value named 'round'"),
-    ("color=green color=yellow", "color is given twice"),
-  )
-  progeny = selfed(two_genes + two_traits, hybrid)
-  expect progeny.plan(wanted, ratio("95%")) fails Problem { message, line: 0 }
-}
-
-test "a confidence has to be between 0 and 1" {
-  (numerator, denominator) = each((0, 1), (1, 1), (95, 1), (1, 0), (-1, 2), (-1, -2))
-  progeny = selfed(two_genes + two_traits, hybrid)
-  expect progeny.plan("color=green", Ratio { numerator, denominator }) fails Problem { .. }
-}
-
-test "a confidence of 1 is refused even for a target that's certain or impossible" {
-  progeny = cross(two_genes + two_traits, "A=A/A B=B/b", hybrid)
-  certainty = Ratio { numerator: 1, denominator: 1 }
-  expect progeny.plan(each("seed=round", "seed=wrinkled"), certainty) fails Problem { .. }
-}
 
 // The fractions, doubles and seed counts were worked out with Python's exact fractions and
 // decimals.

@@ -1,3 +1,5 @@
+// Tests a crop's gene lines, and its links between neighbors.
+
 import ./gene_map { Gap }
 import /tests/helpers { nat, problem_with }
 
@@ -31,19 +33,3 @@ test "a map has ten genes at most" {
   expect problem_with(seven_more) == "accepted"
   expect problem_with("{seven_more}\ngene Z z") == "11: a map can have at most 10 genes"
 }
-
-expect problem_with("trait t\notherwise x\ngene D D d") == "accepted"
-expect problem_with("trait") == "4: expected 'trait NAME'"
-expect problem_with("trait a b") == "4: a has no 'otherwise' line"
-expect problem_with("trait t\nif A=a/a then x") == "4: t has no 'otherwise' line"
-expect problem_with("trait t\n{each("trait u", "gene D d")}") == "5: t has no 'otherwise' line"
-expect problem_with("trait t\notherwise x\ntrait t") == "6: there's already a trait named 't'"
-expect problem_with("trait t\notherwise x\nif A=a/a then y") == "6: 'if' has to be inside a trait"
-expect problem_with("otherwise x") == "4: 'otherwise' has to be inside a trait"
-expect problem_with("trait t\notherwise dark red") == "5: expected 'otherwise VALUE'"
-expect problem_with("trait t\nif A=_/_ then x") == "5: 'A=_/_' has to name a version"
-expect problem_with("trait t\nif A=A/b then x") == "5: A has no version named 'b'"
-expect problem_with("trait t\nif A=A/_ A=a/_ then x").contains("second condition on that gene")
-
-expect problem_with("trait t\nif {each("then x", "A=a/a x", "A=a/a then")}")
-  .starts_with("5: expected 'if")

@@ -17,6 +17,20 @@ pub fn ratio(text: Str) -> Ratio { Ratio.parse(text) else panic("the text is a r
 pub const two_genes = "gene A A a\ngene B B b\n"
 pub const three_genes = "gene A A a\ngene B B b\ngene C C c\n"
 
+// These are about the genes A and B.
+pub const two_traits = """
+  trait seed
+    if A=A/_ then round
+    otherwise wrinkled
+  trait color
+    if B=B/_ then yellow
+    otherwise green
+  """
+
+pub const sweet_pea: [u8] = embed "../hosts/c/sweet_pea.crop"
+pub const pea_hybrid = "Color=C/c Pigment=P/p Pollen=L/l"
+pub const pea_tester = "Color=c/c Pigment=p/p Pollen=l/l"
+
 // The trait is on line 3, the two values on lines 4 and 5, and `otherwise purple` on line 6.
 pub fn flowers(first: Str, second: Str, listed: Str = "") -> Text {
   rules = "if C=c/c then {first}\nif P=p/p then {second}\notherwise purple"

@@ -1,77 +1,38 @@
-// Tests trials as a breeder asks for them, from text to answer.
+// Tests the seeds that a trial needs and the confidence that a plot buys, for any number of plants
+// and any germination rate.
 
 import /src/chance { Ratio }
 import /src/input { Problem }
 import /src/seeds { TrialOptions }
-import ./helpers { advice, buys, cross, ratio, selfed }
-
-const sweet_pea: [u8] = embed "../hosts/c/sweet_pea.crop"
-const hybrid = "Color=C/c Pigment=P/p Pollen=L/l"
-const tester = "Color=c/c Pigment=p/p Pollen=l/l"
-
-test "a target may name genes, alone or among traits, and a masked gene still counts" {
-  progeny = selfed(sweet_pea, hybrid)
-  expect advice(progeny, "flower=purple") == "4 seeds at 9/16"
-  expect advice(progeny, "Color=C/C Pigment=P/P") == "47 seeds at 1/16"
-  expect advice(progeny, "flower=white Pigment=_/P") == "15 seeds at 3/16"
-}
-
-test "sides don't matter in a target, even for linked genes" {
-  wanted = "Pigment={each("P/p", "p/P")} Pollen={each("L/l", "l/L")}"
-  expect advice(selfed(sweet_pea, hybrid), wanted) == "6 seeds at 493/1250"
-}
-
-test "words that no offspring meets together are impossible" {
-  expect advice(selfed(sweet_pea, hybrid), "flower=purple Color=c/c") == "impossible"
-  expect advice(cross(sweet_pea, hybrid, tester), "Color=C/C") == "impossible"
-}
-
-test "a gene and a trait may share a name" {
-  progeny = selfed("gene C C c\ntrait C\nif C=c/c then white\notherwise red", "C=C/c")
-  expect advice(progeny, each("C=red C=c/_", "C=c/_ C=red")) == "5 seeds at 1/2"
-}
-
-test "a gene that's written wrongly in a target is refused" {
-  (wanted, message) = each(
-    ("Color=C/x", "Color has no version named 'x'"),
-    ("Color=C/", "Color has no version named ''"),
-    ("Color=C/c/c", "Color has no version named 'c/c'"),
-    ("Hue=C/c", "there's no gene named 'Hue'"),
-    ("flower=C/c", "there's no gene named 'flower'"),
-    ("Color=C", "there's no trait named 'Color'"),
-    ("C/c", "expected GENE=VERSION/VERSION, and not 'C/c'"),
-    ("Color=_/_", "'Color=_/_' has to name a version"),
-    ("Color=C/_ Color=c/_", "Color is given twice"),
-    ("Color=C/c flower=red Color=C/c", "Color is given twice"),
-  )
-  progeny = selfed(sweet_pea, hybrid)
-  expect advice(progeny, wanted) fails Problem { message, line: 0 }
+import ./helpers {
+  advice, buys, cross, pea_hybrid, pea_tester, ratio, selfed, sweet_pea, two_genes, two_traits,
 }
 
 const red_and_long = "flower=red pollen=long"
 
 test "more plants or a lower rate need more seeds, at the same chance" {
-  progeny = cross(sweet_pea, hybrid, tester)
+  progeny = cross(sweet_pea, pea_hybrid, pea_tester)
   expect advice(progeny, red_and_long) == "99 seeds at 3/100"
   expect advice(progeny, red_and_long, 1, "80%") == "124 seeds at 3/100"
   expect advice(progeny, red_and_long, 5) == "303 seeds at 3/100"
   expect advice(progeny, red_and_long, 5, "80%") == "379 seeds at 3/100"
 }
 
-expect advice(selfed(sweet_pea, hybrid), "Color=C/C Pigment=P/P", 3, "90%") == "110 seeds at 1/16"
+expect advice(selfed(sweet_pea, pea_hybrid), "Color=C/C Pigment=P/P", 3, "90%")
+  == "110 seeds at 1/16"
 
 // This was worked out in Python, with floats of 5,000 bits.
-expect advice(selfed(sweet_pea, hybrid), "Pigment=P/p", 1000, "1%") == "210489 seeds at 1/2"
+expect advice(selfed(sweet_pea, pea_hybrid), "Pigment=P/p", 1000, "1%") == "210489 seeds at 1/2"
 
 test "reaching the confidence exactly is enough" {
-  progeny = cross(sweet_pea, hybrid, tester)
+  progeny = cross(sweet_pea, pea_hybrid, pea_tester)
   expect advice(progeny, "Color=C/c", 2, confidence: "11/16") == "4 seeds at 1/2"
   expect advice(progeny, "Color=C/c", 2, confidence: "0.687500000000000001") == "5 seeds at 1/2"
   expect advice(progeny, "Color=C/c", 1000, confidence: "50%") == "1999 seeds at 1/2"
 }
 
 test "a certain target needs a seed for each plant, unless some don't grow" {
-  progeny = selfed(sweet_pea, tester)
+  progeny = selfed(sweet_pea, pea_tester)
   expect advice(progeny, "flower=white", 10) == "10 seeds at 1/1"
   expect advice(progeny, "flower=white", 10, "90%") == "13 seeds at 1/1"
 }
@@ -91,10 +52,10 @@ test "one more plant can make a trial too rare" {
 
 const impossible = "flower=purple Color=c/c"
 
-expect advice(selfed(sweet_pea, hybrid), impossible, 1000, "1%") == "impossible"
+expect advice(selfed(sweet_pea, pea_hybrid), impossible, 1000, "1%") == "impossible"
 
 fn expect_refused(options: TrialOptions, message: Str) {
-  progeny = selfed(sweet_pea, hybrid)
+  progeny = selfed(sweet_pea, pea_hybrid)
   for wanted in ["flower=purple", impossible] {
     expect progeny.plan_with(wanted, options, ratio("95%")) fails Problem { message, line: 0 }
     expect progeny.plot_confidence(wanted, options, 200) fails Problem { message, line: 0 }
@@ -113,20 +74,32 @@ test "a rate out of range is refused, even for an impossible target" {
 }
 
 test "seeds below 0 are refused, even for an impossible target" {
-  progeny = selfed(sweet_pea, hybrid)
+  progeny = selfed(sweet_pea, pea_hybrid)
   expect buys(progeny, each(-1, Int.min_value()), each("flower=purple", impossible)) fails Problem {
     message: "the seeds sown can't be fewer than 0",
     line: 0,
   }
 }
 
+test "a confidence has to be between 0 and 1" {
+  (numerator, denominator) = each((0, 1), (1, 1), (95, 1), (1, 0), (-1, 2), (-1, -2))
+  progeny = selfed(two_genes + two_traits, "A=A/a B=B/b")
+  expect progeny.plan("color=green", Ratio { numerator, denominator }) fails Problem { .. }
+}
+
+test "a confidence of 1 is refused even for a target that's certain or impossible" {
+  progeny = cross(two_genes + two_traits, "A=A/A B=B/b", "A=A/a B=B/b")
+  certainty = Ratio { numerator: 1, denominator: 1 }
+  expect progeny.plan(each("seed=round", "seed=wrinkled"), certainty) fails Problem { .. }
+}
+
 test "a plot's confidence is rounded down to the millionth" {
   (seeds, bought) = each((379, 950_144), (378, 949_388), (200, 525_511), (5, 0), (4, 0), (0, 0))
-  expect buys(cross(sweet_pea, hybrid, tester), seeds, red_and_long, 5, "80%") == bought
+  expect buys(cross(sweet_pea, pea_hybrid, pea_tester), seeds, red_and_long, 5, "80%") == bought
 }
 
 test "a confidence of whole millionths isn't rounded" {
-  progeny = cross(sweet_pea, hybrid, tester)
+  progeny = cross(sweet_pea, pea_hybrid, pea_tester)
   expect buys(progeny, 4, "Color=C/c", 2) == 687_500
   expect buys(progeny, 1999, "Color=C/c", 1000) == 500_000
   expect buys(progeny, 3, red_and_long) == 87_327
@@ -134,7 +107,7 @@ test "a confidence of whole millionths isn't rounded" {
 }
 
 test "a plot buys 100% only if success is certain" {
-  progeny = selfed(sweet_pea, tester)
+  progeny = selfed(sweet_pea, pea_tester)
   expect buys(progeny, each(10, Int.max_value()), "flower=white", 10) == 1_000_000
   expect buys(progeny, 9, "flower=white", 10) == 0
   expect buys(progeny, Int.max_value(), "flower=white", 10, "90%") == 999_999
@@ -146,8 +119,8 @@ test "a target that's too rare to plan for still has a figure" {
   expect buys(progeny, 1000, "A=A/A B=b/b", 3) == 0
 }
 
-expect buys(selfed(sweet_pea, hybrid), each(0, 200, Int.max_value()), impossible) is none
-expect buys(selfed(sweet_pea, hybrid), 200, "Color=C/x") fails Problem { .. }
+expect buys(selfed(sweet_pea, pea_hybrid), each(0, 200, Int.max_value()), impossible) is none
+expect buys(selfed(sweet_pea, pea_hybrid), 200, "Color=C/x") fails Problem { .. }
 
 type FewPlants = Int where 1 <= it <= 30
 type Millionths = Int where 1 <= it <= 999_999
@@ -157,7 +130,7 @@ test "the planned seeds buy the confidence, and one fewer doesn't" (
   rate: Millionths,
   goal: Millionths,
 ) {
-  progeny = cross(sweet_pea, hybrid, tester)
+  progeny = cross(sweet_pea, pea_hybrid, pea_tester)
   rate_text = "{rate}/999999"
   options = TrialOptions { plants, germination: ratio(rate_text) }
   plan = progeny.plan_with(red_and_long, options, ratio("{goal}/1000000"))

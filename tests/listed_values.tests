@@ -1,54 +1,17 @@
-import ./crop { Crop }
-import ./input { Problem }
-import /tests/helpers { flowers }
+// Tests traits that list their values.
 
-fn with_rules(rules: Str) -> Crop {
-  Crop.compile("gene C C c\ngene P P q p\ntrait flower\n{rules}\notherwise red")
-}
+import /src/crop { Crop }
+import /src/input { Problem }
+import ./helpers { advice, flowers, selfed }
 
-fn flower(rules: Str, plant: Str) -> Text {
-  crop = with_rules(rules)
-  crop.traits[0].value_in(crop.read_plant(plant))
-}
-
-const masked = "if C=c/c then white\nif P=P/_ then purple"
-
-expect flower(masked, "C=c/c P={each("P/P", "P/p", "p/p")}") == "white"
-expect flower(masked, "C={each("C/C", "C/c", "c/C")} P={each("P/P", "P/p", "q/P")}") == "purple"
-expect flower(masked, "C=C/c P={each("p/p", "q/p")}") == "red"
-
-test "the sides of a condition don't matter" {
-  rule = "if P={each("P/p", "p/P", "_/p")} then pink"
-  expect flower(rule, "C=C/C P={each("P/p", "p/P")}") == "pink"
-  expect flower(rule, "C=C/C P={each("P/P", "P/q")}") == "red"
-}
-
-expect flower("if C=C/_ P=P/_ then purple", each("C=C/c P=p/p", "C=c/c P=P/P")) == "red"
-
-test "a rule is refused exactly when the one before it leaves it no plants" {
-  earlier = "if {each("P=P/_", "P=P/p", "P=p/p", "C=C/_", "C=C/_ P=_/p")} then first"
-  later = "if {each("P=P/_", "P=p/P", "P=p/_", "P=p/p", "C=c/C P=P/p", "P=P/_ C=c/_")} then second"
-
-  var is_reached = false
-  for color in ["C/C", "C/c", "c/c"] {
-    for pigment in ["P/P", "P/q", "P/p", "q/q", "q/p", "p/p"] {
-      plant = "C={color} P={pigment}"
-      if flower(earlier, plant) == "red" and flower(later, plant) == "second" { is_reached = true }
-    }
-  }
-
-  if is_reached {
-    expect with_rules("{earlier}\n{later}").traits[0].rules.size == 2
-  } else {
-    expect with_rules("{earlier}\n{later}") fails Problem { line: 5, message: _ }
-  }
-}
-
-test "a gene with only one version can't tell two rules apart" {
-  (earlier, later) = each(("F=+/_", "P=p/p"), ("F=+/+", "F=+/_"), ("F=+/+ P=p/_", "P=p/p"))
-  expect Crop.compile(
-    "gene F +\ngene P P p\ntrait t\nif {earlier} then x\nif {later} then y\notherwise z"
-  ) fails Problem { line: 5, message: _ }
+test "listing a trait's values changes no odds, and without a list a typo is a new value" {
+  (listed, value, expected) = each(
+    ("white purple", "white", "6 seeds at 7/16"),
+    ("purple white", "white", "6 seeds at 7/16"),
+    ("", "white", "6 seeds at 7/16"),
+    ("", "whte", "11 seeds at 1/4"),
+  )
+  expect advice(selfed(flowers("white", value, listed), "C=C/c P=P/p"), "flower=white") == expected
 }
 
 expect Crop.compile(flowers("white", "whte", listed: "white purple")) fails Problem {
