@@ -18,6 +18,11 @@ test "a link can be anywhere from complete to absent" {
   expect crop.genes[1].gap().is_linked() == is_linked
 }
 
+expect problem_with("genes D D d") == "4: a line can't begin with 'genes'"
+expect problem_with(each("gene", "gene D")) == "4: expected 'gene NAME VERSION...'"
+expect problem_with("gene A x") == "4: there's already a gene named 'A'"
+expect problem_with("gene D d d") == "4: D already has a version named 'd'"
+
 expect problem_with("link A B") == "4: expected 'link GENE GENE CHANCE'"
 expect problem_with("link A D 1%") == "4: there's no gene named 'D'"
 expect problem_with(each("link A A 1%", "link A A 10%")) == "4: A and A aren't neighbors"

@@ -5,10 +5,6 @@ import /src/crop { Crop }
 import /src/input { Problem }
 import ./helpers { flowers, places_for_two_names, problem_with, with_names }
 
-expect problem_with("genes D D d") == "4: a line can't begin with 'genes'"
-expect problem_with(each("gene", "gene D")) == "4: expected 'gene NAME VERSION...'"
-expect problem_with("gene A x") == "4: there's already a gene named 'A'"
-expect problem_with("gene D d d") == "4: D already has a version named 'd'"
 expect problem_with(each("gene D _", "gene D D/d", "gene D=E d")).contains("can't be a name")
 
 expect problem_with("trait t x {each("_", "x=y", "x/y")}\notherwise x").contains("can't be a name")
