@@ -70,81 +70,66 @@ static odds_Crop compile_height(Height height) {
 }
 
 // Times are the processor's, and are judged by the cross's, so that a slow or busy machine passes.
-typedef struct { odds_Progeny progeny; clock_t time; } Cross;
+typedef struct { odds_Progeny progeny; clock_t time; } TimedCross;
 
-static Cross self_hybrid(Height height) {
+static TimedCross self_hybrid(Height height) {
   odds_Crop crop = compile_height(height);
   odds_Plant parent = read_plant(&crop, hybrid);
   clock_t start = clock();
-  odds_ProgenyOrProblem progeny = odds_Progeny_of(&crop, &parent, &parent);
+  odds_Progeny progeny = cross(&crop, &parent, &parent);
   clock_t time = clock() - start;
-  CHECK(progeny.kind == odds_ProgenyOrProblem_ok);
   odds_drop_Plant(&parent);
   odds_drop_Crop(&crop);
-  return (Cross){progeny.ok, time};
+  return (TimedCross){progeny, time};
 }
 
-static void check_time(const Cross *cross, const char *call, clock_t start) {
-  double seconds = (double)(clock() - start) / CLOCKS_PER_SEC;
-  double crossing = (double)cross->time / CLOCKS_PER_SEC;
-  fprintf(stderr, "%s took %.2f s, and the cross %.2f s\n", call, seconds, crossing);
-  CHECK(seconds < 2 * crossing);
+static bool is_soon(const char *what, clock_t time, clock_t cross_time) {
+  double seconds = (double)time / CLOCKS_PER_SEC, crossing = (double)cross_time / CLOCKS_PER_SEC;
+  fprintf(stderr, "%.2f s, where the cross took %.2f s: %s\n", seconds, crossing, what);
+  return seconds < 2 * crossing;
 }
 
-// The chance is NULL if the target should be impossible.
-static void check_plan(const Cross *cross, const char *wanted, const char *chance, int64_t seeds) {
-  clock_t start = clock();
-  odds_PlanOrProblem plan = odds_Progeny_plan(&cross->progeny, bytes(wanted), &usual);
-  check_time(cross, "A plan", start);
-  CHECK(plan.kind == odds_PlanOrProblem_ok);
-  CHECK(plan.ok.kind == (chance ? odds_Plan_sow : odds_Plan_impossible));
-  if (chance) CHECK(is_fraction(&plan.ok.sow.chance, chance) && plan.ok.sow.seeds == seeds);
-  odds_drop_Plan(&plan.ok);
-}
+// Checks the condition, and that working it out took less than twice as long as the cross.
+#define CHECK_SOON(timed, condition) do { \
+    clock_t start = clock(); \
+    CHECK(condition); \
+    CHECK(is_soon(#condition, clock() - start, (timed).time)); \
+  } while (0)
 
-static int64_t bought(const Cross *cross, const char *wanted, int64_t seeds) {
-  odds_TrialOptions options = {1, {1, 1}};
-  clock_t start = clock();
-  odds_PlotConfidenceOrProblem plot = odds_Progeny_plot_confidence(&cross->progeny, bytes(wanted), &options, seeds);
-  check_time(cross, "A plot", start);
-  CHECK(plot.kind == odds_PlotConfidenceOrProblem_ok && plot.ok.kind == odds_PlotConfidence_millionths);
-  return plot.ok.millionths;
-}
-
-static void check_phenotypes(const Cross *cross, size_t count, const char *likeliest, const char *chance) {
-  clock_t start = clock();
-  odds_PhenotypeList list = odds_Progeny_phenotypes(&cross->progeny);
-  check_time(cross, "The phenotypes", start);
-  CHECK(list.size == count && is_text(list.data[0].traits, likeliest) && is_fraction(&list.data[0].chance, chance));
+static bool has_phenotypes(const odds_Progeny *progeny, size_t count, const char *likeliest, const char *chance) {
+  odds_PhenotypeList list = odds_Progeny_phenotypes(progeny);
+  bool is_same = list.size == count && is_text(list.data[0].traits, likeliest) &&
+                 is_fraction(&list.data[0].chance, chance);
   odds_drop_PhenotypeList(&list);
+  return is_same;
 }
 
 static void adds_up_eight_genes(Height height) {
   const char *middle = "30662301970739/200000000000000";
-  Cross cross = self_hybrid(height);
-  check_plan(&cross, "height=h8", middle, 19);
-  check_plan(&cross, "height=h0", "22876792454961/400000000000000", 51);
-  CHECK(bought(&cross, "height=h8", 20) == 964151);
-  check_phenotypes(&cross, 17, "height=h8", middle);
-  odds_drop_Progeny(&cross.progeny);
+  TimedCross selfed = self_hybrid(height);
+  CHECK_SOON(selfed, sows(plan_for(&selfed.progeny, "height=h8"), 19, middle));
+  CHECK_SOON(selfed, sows(plan_for(&selfed.progeny, "height=h0"), 51, "22876792454961/400000000000000"));
+  CHECK_SOON(selfed, bought(&selfed.progeny, "height=h8", one_plant, 20) == 964151);
+  CHECK_SOON(selfed, has_phenotypes(&selfed.progeny, 17, "height=h8", middle));
+  odds_drop_Progeny(&selfed.progeny);
 }
 
 static void adds_up_ten_genes(Height height) {
   const char *middle = "116866448601701149/1000000000000000000";
-  Cross cross = self_hybrid(height);
-  check_plan(&cross, "height=h10", middle, 25);
-  CHECK(bought(&cross, "height=h10", 25) >= 950000);
-  check_phenotypes(&cross, 21, "height=h10", middle);
-  odds_drop_Progeny(&cross.progeny);
+  TimedCross selfed = self_hybrid(height);
+  CHECK_SOON(selfed, sows(plan_for(&selfed.progeny, "height=h10"), 25, middle));
+  CHECK_SOON(selfed, bought(&selfed.progeny, "height=h10", one_plant, 25) >= 950000);
+  CHECK_SOON(selfed, has_phenotypes(&selfed.progeny, 21, "height=h10", middle));
+  odds_drop_Progeny(&selfed.progeny);
 }
 
 static void the_first_rule_that_applies_decides(void) {
-  Cross first = self_hybrid((Height){.genes = 8, .before = "if I=i/i then dwarf"});
-  check_plan(&first, "height=dwarf", "1/4", 11);
+  TimedCross first = self_hybrid((Height){.genes = 8, .before = "if I=i/i then dwarf"});
+  CHECK_SOON(first, sows(plan_for(&first.progeny, "height=dwarf"), 11, "1/4"));
   odds_drop_Progeny(&first.progeny);
 
-  Cross last = self_hybrid((Height){.genes = 8, .after = "if I=i/i then dwarf"});
-  check_plan(&last, "height=dwarf A=A/_", NULL, 0);
+  TimedCross last = self_hybrid((Height){.genes = 8, .after = "if I=i/i then dwarf"});
+  CHECK_SOON(last, kind_of(plan_for(&last.progeny, "height=dwarf A=A/_")) == odds_Plan_impossible);
   odds_drop_Progeny(&last.progeny);
 }
 

@@ -23,15 +23,10 @@ static odds_Crop compile_rusts(void) {
 int main(int argc, char **argv) {
   CHECK(argc == 2);
   odds_Crop crop = compile_rusts();
-  odds_Plant first = read_plant(&crop, "A=A/a B=B/b C=C/c D=D/d E=E/e F=F/f G=G/g H=H/h I=I/i J=J/j");
-  odds_Plant second = read_plant(&crop, "A=y/z B=y/z C=y/z D=y/z E=y/z F=y/z G=y/z H=y/z I=y/z J=y/z");
-  odds_ProgenyOrProblem progeny = odds_Progeny_of(&crop, &first, &second);
-  CHECK(progeny.kind == odds_ProgenyOrProblem_ok);
-  CHECK(odds_Progeny_phenotypes(&progeny.ok).size == 1048576);
-
-  odds_PlanOrProblem plan = odds_Progeny_plan(&progeny.ok, bytes("rust_race_A=resistant"), &usual);
-  CHECK(plan.kind == odds_PlanOrProblem_ok && plan.ok.kind == odds_Plan_sow);
-  CHECK(is_fraction(&plan.ok.sow.chance, "1/4") && plan.ok.sow.seeds == 11);
+  odds_Progeny progeny = cross_texts(&crop, "A=A/a B=B/b C=C/c D=D/d E=E/e F=F/f G=G/g H=H/h I=I/i J=J/j",
+                                     "A=y/z B=y/z C=y/z D=y/z E=y/z F=y/z G=y/z H=y/z I=y/z J=y/z");
+  CHECK(odds_Progeny_phenotypes(&progeny).size == 1048576);
+  CHECK(sows(plan_for(&progeny, "rust_race_A=resistant"), 11, "1/4"));
 
   // Linux counts this in KiB.
   struct rusage usage;

@@ -13,35 +13,26 @@ static odds_Crop wheat(void) {
 }
 
 // Crosses two plants that C has filled in itself, with the fingerprint of one that's read from text.
-static odds_Progeny cross(const odds_Crop *crop, const char *any_plant, odds_Pair *first, odds_Pair *second) {
+static odds_Progeny cross_pairs(const odds_Crop *crop, const char *any_plant, odds_Pair *first, odds_Pair *second) {
   odds_Plant sample = read_plant(crop, any_plant);
   odds_Plant mother = {.pairs = {first, sample.pairs.size, 0}, .fingerprint = sample.fingerprint};
   odds_Plant father = {.pairs = {second, sample.pairs.size, 0}, .fingerprint = sample.fingerprint};
   odds_drop_Plant(&sample);
-
-  odds_ProgenyOrProblem progeny = odds_Progeny_of(crop, &mother, &father);
-  CHECK(progeny.kind == odds_ProgenyOrProblem_ok);
-  return progeny.ok;
+  return cross(crop, &mother, &father);
 }
 
 static void breeds_two_generations(void) {
   odds_Crop crop = wheat();
-  odds_Progeny first = cross(&crop, "Height=T/T", &(odds_Pair){0, 0}, &(odds_Pair){1, 1});
+  odds_Progeny first = cross_pairs(&crop, "Height=T/T", &(odds_Pair){0, 0}, &(odds_Pair){1, 1});
   const odds_Plant *hybrid = &odds_Progeny_offspring(&first).data[0].plant;
-  odds_ProgenyOrProblem second = odds_Progeny_of(&crop, hybrid, hybrid);
-  CHECK(second.kind == odds_ProgenyOrProblem_ok);
+  odds_Progeny second = cross(&crop, hybrid, hybrid);
   odds_drop_Crop(&crop);  // A progeny outlives its crop.
 
-  odds_PlanOrProblem plan = odds_Progeny_plan(&first, bytes("stem=dwarf"), &usual);
-  CHECK(plan.kind == odds_PlanOrProblem_ok && plan.ok.kind == odds_Plan_impossible);
-  odds_drop_Plan(&plan.ok);
+  CHECK(kind_of(plan_for(&first, "stem=dwarf")) == odds_Plan_impossible);
   odds_drop_Progeny(&first);
 
-  plan = odds_Progeny_plan(&second.ok, bytes("stem=dwarf"), &usual);
-  CHECK(plan.kind == odds_PlanOrProblem_ok && plan.ok.kind == odds_Plan_sow);
-  CHECK(plan.ok.sow.seeds == 11 && is_fraction(&plan.ok.sow.chance, "1/4"));
-  odds_drop_Plan(&plan.ok);
-  odds_drop_Progeny(&second.ok);
+  CHECK(sows(plan_for(&second, "stem=dwarf"), 11, "1/4"));
+  odds_drop_Progeny(&second);
 }
 
 static void check_problem(bool has_failed, odds_Problem *problem, const char *message) {
@@ -68,14 +59,10 @@ static void a_plant_outlives_its_crop_and_keeps_its_gene_list(void) {
   odds_drop_Crop(&crop);
 
   crop = compile("gene A A a # first\ngene B B b\nlink A B 10%\ntrait t\nif A=a/a B=b/b then x\notherwise y");
-  odds_ProgenyOrProblem progeny = odds_Progeny_of(&crop, &hybrid, &tester);
-  CHECK(progeny.kind == odds_ProgenyOrProblem_ok);
-  odds_PlanOrProblem plan = odds_Progeny_plan(&progeny.ok, bytes("t=x"), &usual);
-  CHECK(plan.kind == odds_PlanOrProblem_ok && plan.ok.kind == odds_Plan_sow);
-  CHECK(plan.ok.sow.seeds == 6 && is_fraction(&plan.ok.sow.chance, "9/20"));
+  odds_Progeny progeny = cross(&crop, &hybrid, &tester);
+  CHECK(sows(plan_for(&progeny, "t=x"), 6, "9/20"));
 
-  odds_drop_Plan(&plan.ok);
-  odds_drop_Progeny(&progeny.ok);
+  odds_drop_Progeny(&progeny);
   odds_drop_Crop(&crop);
   odds_drop_Plant(&hybrid);
   odds_drop_Plant(&tester);
@@ -98,7 +85,7 @@ static void refuses_bad_input_and_carries_on(void) {
   check_refused(&crop, &(odds_Plant){.pairs = sample.pairs}, read_it_again);  // It has no fingerprint.
   odds_drop_Plant(&sample);
 
-  odds_Progeny progeny = cross(&crop, "Height=T/T", &(odds_Pair){0, 1}, &(odds_Pair){0, 1});
+  odds_Progeny progeny = cross_pairs(&crop, "Height=T/T", &(odds_Pair){0, 1}, &(odds_Pair){0, 1});
   odds_PlanOrProblem plan = odds_Progeny_plan(&progeny, bytes("stem=tall"), &(odds_Ratio){INT64_MIN, 0});
   check_problem(plan.kind == odds_PlanOrProblem_failed, &plan.failed,
                 "the confidence has to be above 0 and below 1");
@@ -106,23 +93,9 @@ static void refuses_bad_input_and_carries_on(void) {
   odds_drop_Crop(&crop);
 }
 
-static int64_t seeds_needed(const odds_Progeny *progeny, const char *wanted, odds_TrialOptions options) {
-  odds_PlanOrProblem plan = odds_Progeny_plan_with(progeny, bytes(wanted), &options, &usual);
-  CHECK(plan.kind == odds_PlanOrProblem_ok && plan.ok.kind == odds_Plan_sow);
-  int64_t seeds = plan.ok.sow.seeds;
-  odds_drop_Plan(&plan.ok);
-  return seeds;
-}
-
-static int64_t bought(const odds_Progeny *progeny, const char *wanted, odds_TrialOptions options, int64_t seeds) {
-  odds_PlotConfidenceOrProblem plot = odds_Progeny_plot_confidence(progeny, bytes(wanted), &options, seeds);
-  CHECK(plot.kind == odds_PlotConfidenceOrProblem_ok && plot.ok.kind == odds_PlotConfidence_millionths);
-  return plot.ok.millionths;
-}
-
 static void refuses_a_trial_that_is_out_of_range(void) {
   odds_Crop crop = wheat();
-  odds_Progeny progeny = cross(&crop, "Height=T/T", &(odds_Pair){0, 0}, &(odds_Pair){0, 1});
+  odds_Progeny progeny = cross_pairs(&crop, "Height=T/T", &(odds_Pair){0, 0}, &(odds_Pair){0, 1});
   odds_TrialOptions options = {.plants = 2};  // Its rate is left out.
   odds_PlanOrProblem plan = odds_Progeny_plan_with(&progeny, bytes("stem=dwarf"), &options, &usual);
   check_problem(plan.kind == odds_PlanOrProblem_failed, &plan.failed,
@@ -136,11 +109,15 @@ static void refuses_a_trial_that_is_out_of_range(void) {
   odds_drop_Crop(&crop);
 }
 
+static void run_in_four_threads(void *(*work)(void *), void *shared) {
+  pthread_t threads[4];
+  for (int i = 0; i < 4; i++) CHECK(pthread_create(&threads[i], NULL, work, shared) == 0);
+  for (int i = 0; i < 4; i++) CHECK(pthread_join(threads[i], NULL) == 0);
+}
+
 static void *plan_repeatedly(void *progeny) {
   for (int i = 0; i < 100; i++) {
-    odds_PlanOrProblem plan = odds_Progeny_plan(progeny, bytes("stem=dwarf"), &usual);
-    CHECK(plan.kind == odds_PlanOrProblem_ok && plan.ok.kind == odds_Plan_sow && plan.ok.sow.seeds == 11);
-    odds_drop_Plan(&plan.ok);
+    CHECK(sows(plan_for(progeny, "stem=dwarf"), 11, "1/4"));
     CHECK(bought(progeny, "Height=T/t", (odds_TrialOptions){2, {1, 1}}, 4) == 687500);
   }
   return NULL;
@@ -148,10 +125,8 @@ static void *plan_repeatedly(void *progeny) {
 
 static void threads_share_a_progeny(void) {
   odds_Crop crop = wheat();
-  odds_Progeny progeny = cross(&crop, "Height=T/T", &(odds_Pair){0, 1}, &(odds_Pair){0, 1});
-  pthread_t threads[4];
-  for (int i = 0; i < 4; i++) CHECK(pthread_create(&threads[i], NULL, plan_repeatedly, &progeny) == 0);
-  for (int i = 0; i < 4; i++) CHECK(pthread_join(threads[i], NULL) == 0);
+  odds_Progeny progeny = cross_pairs(&crop, "Height=T/T", &(odds_Pair){0, 1}, &(odds_Pair){0, 1});
+  run_in_four_threads(plan_repeatedly, &progeny);
   odds_drop_Progeny(&progeny);
   odds_drop_Crop(&crop);
 }
@@ -160,7 +135,7 @@ static void threads_share_a_progeny(void) {
 static void gives_a_chance_of_over_64_bits(void) {
   odds_Crop crop = compile("gene A A a\ngene B B b\nlink A B 0.123456789012345677");
   odds_Pair hybrid[] = {{0, 1}, {0, 1}};
-  odds_Progeny progeny = cross(&crop, "A=A/A B=B/B", hybrid, hybrid);
+  odds_Progeny progeny = cross_pairs(&crop, "A=A/A B=B/B", hybrid, hybrid);
   const odds_Fraction *chance = &odds_Progeny_offspring(&progeny).data[0].chance;
   CHECK(is_fraction(chance, "768328000728547482281054721740588329/4000000000000000000000000000000000000"));
   CHECK(odds_Fraction_to_float(chance) == 0.19208200018213686);
@@ -183,21 +158,19 @@ static void makes_the_largest_cross(void) {
 
   odds_Crop crop = compile(description);
   const char *any_plant = "G0=a/a G1=a/a G2=a/a G3=a/a G4=a/a G5=a/a G6=a/a G7=a/a G8=a/a G9=a/a";
-  odds_Progeny progeny = cross(&crop, any_plant, first, second);
+  odds_Progeny progeny = cross_pairs(&crop, any_plant, first, second);
   CHECK(odds_Progeny_offspring(&progeny).size == 1 << 20);
 
   odds_PhenotypeList phenotypes = odds_Progeny_phenotypes(&progeny);
   CHECK(phenotypes.size == 1 << 20);
   odds_drop_PhenotypeList(&phenotypes);
 
-  odds_PlanOrProblem plan = odds_Progeny_plan(&progeny, bytes("t9=z"), &usual);
-  CHECK(plan.kind == odds_PlanOrProblem_ok && plan.ok.kind == odds_Plan_sow);
-  CHECK(plan.ok.sow.seeds == 11 && is_fraction(&plan.ok.sow.chance, "1/4"));
-  odds_drop_Plan(&plan.ok);
+  CHECK(sows(plan_for(&progeny, "t9=z"), 11, "1/4"));
 
   // The seed count was worked out in Python, with floats of 5,000 bits.
   odds_TrialOptions hardest = {odds_max_plants, {1, 1000000000}};
-  CHECK(seeds_needed(&progeny, "G9=b/d", hardest) == 4210308472303);
+  odds_PlanOrProblem plan = odds_Progeny_plan_with(&progeny, bytes("G9=b/d"), &hardest, &usual);
+  CHECK(plan.kind == odds_PlanOrProblem_ok && sows(plan.ok, 4210308472303, "1/4"));
   CHECK(bought(&progeny, "G9=b/d", hardest, 4210308472303) == 950000);
   CHECK(bought(&progeny, "G9=b/d", hardest, 4210308472302) == 949999);
   CHECK(bought(&progeny, "G9=b/d", hardest, INT64_MAX) == 999999);
@@ -206,9 +179,7 @@ static void makes_the_largest_cross(void) {
   CHECK(bought(&progeny, "G9=b/_", (odds_TrialOptions){odds_max_plants, {1, 1}}, 1999) == 500000);
 
   // This needs a crossover in every gap of both parents, so it's possible, but only just.
-  plan = odds_Progeny_plan(&progeny, bytes("t0=w t1=z t2=w t3=z t4=w t5=z t6=w t7=z t8=w t9=z"), &usual);
-  CHECK(plan.kind == odds_PlanOrProblem_ok && plan.ok.kind == odds_Plan_too_rare);
-  odds_drop_Plan(&plan.ok);
+  CHECK(kind_of(plan_for(&progeny, "t0=w t1=z t2=w t3=z t4=w t5=z t6=w t7=z t8=w t9=z")) == odds_Plan_too_rare);
 
   odds_drop_Progeny(&progeny);
   odds_drop_Crop(&crop);
