@@ -38,3 +38,11 @@ test "a map has ten genes at most" {
   expect problem_with(seven_more) == "accepted"
   expect problem_with("{seven_more}\ngene Z z") == "11: a map can have at most 10 genes"
 }
+
+test "a gene has to come before any line that names it" {
+  (lines, line) = each(("link A B 10%", 2), ("trait t\nif B=b/b then x\notherwise y", 3))
+  expect Crop.compile("gene A A a\n{lines}\ngene B B b") fails Problem {
+    message: "there's no gene named 'B'",
+    line,
+  }
+}

@@ -132,3 +132,25 @@ test "a joined letter is only caught in a trait that lists its values" {
     message: _,
   }
 }
+
+test "a Cyrillic letter is only caught in a trait that lists its values" {
+  progeny = selfed(flowers("white", "whit\u{435}"), "C=C/c P=P/p")
+  expect advice(progeny, "flower=white") == "11 seeds at 1/4"
+  with_list = flowers("white", "whit\u{435}", listed: "white purple")
+  expect Crop.compile(with_list) fails Problem { line: 5, message: _ }
+}
+
+test "a target or a plant has to spell a name just as the crop does" {
+  pods = "gene G G g\ntrait pod\nif G=g/g then gr\u{fc}n\notherwise gelb"
+  progeny = selfed(pods, "G=G/g")
+  expect advice(progeny, "pod=gr\u{fc}n") == "11 seeds at 1/4"
+  expect advice(progeny, "pod=gru\u{308}n") fails Problem {
+    message: "pod has no value named 'gru\u{308}n'",
+    line: 0,
+  }
+
+  expect selfed(pods, "G=G/g\u{200b}") fails Problem {
+    message: "G has no version named 'g\u{200b}'",
+    line: 0,
+  }
+}

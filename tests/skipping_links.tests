@@ -35,11 +35,6 @@ test "any two of the three figures give the same offspring as all three" {
   expect advice(progeny, "A=A/a B=b/b") == "59 seeds at 1/20"
 }
 
-test "the figure that a refusal offers is accepted" {
-  progeny = cross_of_three("link A B 12.3%\nlink B C 8.1%\nlink A C 92037/500000")
-  expect advice(progeny, "A=A/a C=c/c") == "32 seeds at 92037/1000000"
-}
-
 test "a gap that's worked out needn't be a decimal" {
   progeny = cross_of_three("link A B 12%\nlink A C 20%")
   expect advice(progeny, "B=B/b C=c/c") == "56 seeds at 1/19"
@@ -129,6 +124,21 @@ test "a skipping link that disagrees with both gaps' lines is told what would fi
     ("link A B 0\nlink B C 0\nlink C A 1%", 6, "0/1"),
   )
   expect problem_with(lines) == "{line}: {disagrees} {figure}"
+}
+
+test "the figure that a refusal offers is accepted" {
+  progeny = cross_of_three("link A B 12.3%\nlink B C 8.1%\nlink A C 92037/500000")
+  expect advice(progeny, "A=A/a C=c/c") == "32 seeds at 92037/1000000"
+}
+
+test "a figure is offered even if it's too long to write, and the link can then be left out" {
+  gaps = "link A B 0.1000000001\nlink B C 0.2000000001"
+  figure = "13000000006999999999/50000000000000000000"
+  expect problem_with("{gaps}\nlink A C 30%") == "6: {disagrees} {figure}"
+  expect problem_with("{gaps}\nlink A C {figure}")
+    == "6: '{figure}' isn't a chance such as 0.12, 12% or 3/25, or it has too many digits"
+  expect advice(cross_of_three(gaps), "A=A/a C=c/c")
+    == "22 seeds at 13000000006999999999/100000000000000000000"
 }
 
 test "of two skipping links that work out one gap differently, the later is refused" {

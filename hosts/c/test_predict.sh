@@ -45,13 +45,15 @@ Wanted
   flower=red  impossible
 END
 
-# Expects the caller to exit with 1, and to print only the message. It exits without freeing.
+# Expects the caller to exit with 1, and to print only the message, on standard error. It exits without
+# freeing.
 refuses() {
   message=$1
   shift
   status=0
-  ASAN_OPTIONS=detect_leaks=0 "$predict" "$@" > "$scratch/out" 2>&1 || status=$?
-  echo "$message" | diff - "$scratch/out"
+  ASAN_OPTIONS=detect_leaks=0 "$predict" "$@" > "$scratch/out" 2> "$scratch/errors" || status=$?
+  echo "$message" | diff - "$scratch/errors"
+  test ! -s "$scratch/out"
   test $status = 1
 }
 
@@ -61,6 +63,10 @@ refuses "second parent: Pigment isn't given" $peas "$hybrid" Color=C/c flower=re
 refuses "trial: flower has no value named 'blue'" $peas "$hybrid" "$hybrid" flower=blue 95%
 refuses "trial: the confidence has to be above 0 and below 1" $peas "$hybrid" "$hybrid" flower=red 95
 refuses "trial: write the confidence as 95%, 0.95 or 19/20" $peas "$hybrid" "$hybrid" flower=red high
+
+refuses "$scratch/missing: No such file or directory" "$scratch/missing" A=A/a A=A/a t=x 95%
+: > "$scratch/empty"
+refuses "$scratch/empty: the map has no genes" "$scratch/empty" A=A/a A=A/a t=x 95%
 
 printf 'gene A A a\ngene B B b\ngene C C c\nlink A C 26%%\n' > "$scratch/markers"
 set -- "$scratch/markers" 'A=A/a B=B/b C=C/c' 'A=a/a B=b/b C=c/c' 'A=a/a B=B/b C=c/c' 95%
@@ -91,6 +97,16 @@ ends_with 'Confidence with 9 seeds: 0.0000%' flower=white 95% --plants 10 --sown
 ends_with 'Confidence with 1 seeds: 1.0020%' flower=white 95% --germination 0.01002 --sown 1
 ends_with "Confidence with $most seeds: 99.9999%" flower=white 95% --plants 10 --germination 90% --sown $most
 ends_with 'Confidence with 0 seeds: impossible' Color=C/_ 95% --sown 0
+
+# A target that's too rare to plan for still has its chance, and a plot's confidence.
+printf 'gene A A a\ngene B B b\nlink A B 0.000000001\n' > "$scratch/tight"
+"$predict" "$scratch/tight" 'A=A/a B=B/b' 'A=A/a B=B/b' 'A=A/A B=b/b' 95% --sown $most > "$scratch/out"
+tail -n 3 "$scratch/out" > "$scratch/end"
+diff - "$scratch/end" <<END
+  A=A/A B=b/b  1/4000000000000000000 (2.5e-17%)
+Seeds needed: more than $most
+Confidence with $most seeds: 90.0325%
+END
 
 for wanted in flower=purple 'flower=purple Color=c/c'; do
   set -- $peas "$hybrid" "$hybrid" "$wanted" 95%

@@ -131,6 +131,32 @@ static void threads_share_a_progeny(void) {
   odds_drop_Crop(&crop);
 }
 
+static odds_Crop sweet_pea(void) {
+  char description[1000] = {0};
+  FILE *file = fopen("hosts/c/sweet_pea.crop", "rb");
+  CHECK(file && fread(description, 1, sizeof description - 1, file) > 0 && feof(file));
+  fclose(file);
+  return compile(description);
+}
+
+static void *cross_repeatedly(void *crop) {
+  for (int i = 0; i < 100; i++) {
+    odds_Progeny progeny = cross_texts(crop, "Color=C/c Pigment=P/p Pollen=L/l", "Color=c/c Pigment=p/p Pollen=l/l");
+    odds_PhenotypeList phenotypes = odds_Progeny_phenotypes(&progeny);
+    CHECK(odds_Progeny_offspring(&progeny).size == 8 && phenotypes.size == 6);
+    CHECK(sows(plan_for(&progeny, "flower=red pollen=long"), 99, "3/100"));
+    odds_drop_PhenotypeList(&phenotypes);
+    odds_drop_Progeny(&progeny);
+  }
+  return NULL;
+}
+
+static void threads_share_a_crop(void) {
+  odds_Crop crop = sweet_pea();
+  run_in_four_threads(cross_repeatedly, &crop);
+  odds_drop_Crop(&crop);
+}
+
 // The expected values were worked out with Python's exact fractions.
 static void gives_a_chance_of_over_64_bits(void) {
   odds_Crop crop = compile("gene A A a\ngene B B b\nlink A B 0.123456789012345677");
@@ -192,6 +218,7 @@ int main(void) {
   refuses_bad_input_and_carries_on();
   refuses_a_trial_that_is_out_of_range();
   threads_share_a_progeny();
+  threads_share_a_crop();
   gives_a_chance_of_over_64_bits();
   makes_the_largest_cross();
 }
