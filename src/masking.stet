@@ -1,7 +1,8 @@
 // What a trait's rules mean, for the claims. This calls none of the code that it judges.
 
+import ./conditions { Condition }
 import ./plant { Plant }
-import ./traits { Condition, Rule, Trait }
+import ./traits { Rule, Trait }
 
 pub spec fn meets(plant: Plant, condition: Condition) -> Bool {
   pair = plant.pairs.get(condition.gene) else return false

@@ -36,12 +36,12 @@ spec fn is_shortlist(
   shortlist.is_sorted()
     and (every at in shortlist { at < rules.size })
     and every at, rule in rules {
-      shortlist.has(at) or not rule.allows_any(seen) or is_ruled_out(rule, pairs, n)
+      shortlist.has(at) or not may_apply_among(rule, seen) or is_ruled_out(rule, pairs, n)
     }
 }
 
 spec fn is_ruled_out(rule: Rule, pairs: [Pair], n: Int) -> Bool {
-  any gene, pair in pairs { gene < n and not rule.allows(gene, pair) }
+  any gene, pair in pairs { gene < n and not may_apply_with(rule, gene, pair) }
 }
 
 pub fn Sieve.new(about: Trait) -> Sieve {
@@ -55,7 +55,7 @@ fn possible_rules(rules: [Rule], seen: [List<Pair>]) -> List<Size> {
 
   var found = List<Size>()
   for at, rule in rules {
-    if rule.allows_any(seen) { found.push(at) }
+    if may_apply_among(rule, seen) { found.push(at) }
   }
 
   found
@@ -108,8 +108,21 @@ fn Sieve.sift_for(edit self, plant: Plant) {
     }
 
     pair = plant.pairs[gene]
-    @shortlists.push(@shortlists[gene].filter(at => @about.rules[at].allows(gene, pair)))
+    @shortlists.push(@shortlists[gene].filter(at => may_apply_with(@about.rules[at], gene, pair)))
     @pairs.push(pair)
     gene += 1
   }
+}
+
+// Returns false if the rule can't apply to a plant that has this pair of that gene.
+fn may_apply_with(rule: Rule, gene: Int, pair: Pair) -> Bool {
+  rule.conditions.all(condition => condition.gene != gene or condition.accepts(pair))
+}
+
+// Returns false if the rule can't apply to a plant whose pair of each gene is one of these.
+fn may_apply_among(rule: Rule, pairs_by_gene: [List<Pair>]) -> Bool {
+  rule.conditions.all(condition => {
+    pairs = pairs_by_gene.get(condition.gene) else return false
+    pairs.any(pair => condition.accepts(pair))
+  })
 }

@@ -1,11 +1,12 @@
 // The traits and genes that a breeder wants in one plant, as in `flower=purple Pollen=L/L`.
 
+import ./conditions { Condition, read_condition }
 import ./gene_map { Gene }
 import ./input { refuse }
 import ./masking { meets, shown_value }
 import ./plant { Plant }
 import ./sieve { Sieve }
-import ./traits { Condition, Trait, read_condition }
+import ./traits { Trait }
 
 pub type Target { wishes: List<Wish> }
 

@@ -2,6 +2,7 @@
 
 import big { Nat }
 import ../chance { Ratio }
+import ../conditions { Condition }
 import ../gene_map { Gene }
 import ../inheritance { Seed, can_occur, is_same_kind, is_share_of }
 import ../masking { appearance, applies, meets, shown_value }
@@ -11,7 +12,7 @@ import ../plan { Plan, Trial }
 import ../plant { Plant }
 import ../seeds { TrialOptions }
 import ../target { Target }
-import ../traits { Condition, Rule, Trait }
+import ../traits { Rule, Trait }
 
 proof fn a_kind_shows_one_value(one: Plant, other: Plant, genes: [Gene]) {
   require is_same_kind(one, other, genes)
