@@ -8,7 +8,8 @@ import ./masking { shown_value }
 import ./plant { Plant, is_plant_of, read_plant, write_plant }
 import ./skips { follow_skips }
 import ./spellings { Spellings }
-import ./traits { Rule, Trait, add_rule, ask_only_about, check_value, give_only, read_list }
+import ./trait_reader { OpenTrait, unused_value_problem }
+import ./traits { Trait, ask_only_about }
 
 // A compiled gene map, with its trait rules.
 pub type Crop {
@@ -59,15 +60,10 @@ type Draft {
   first_unused: Problem? = none,
 }
 
-// A trait whose `otherwise` line is still to come.
-type OpenTrait { name: Text, line: Int, listed: Set<Text>, rules: List<Rule> = [] }
-
 spec fn Draft.is_consistent(self) -> Bool {
   starts_unlinked(@genes)
     and lie_within(@skips, @genes.size)
-    and (if @open_trait is some(open) {
-      ask_only_about(open.rules, @genes.size) and give_only(open.rules, open.listed)
-    })
+    and (if @open_trait is some(open) { open.is_consistent(@genes.size) })
     and every about in @traits {
       ask_only_about(about.rules, @genes.size) and about.keeps_to_its_list()
     }
@@ -90,10 +86,10 @@ fn Draft.read_line(edit self, text: Str, line: Int) {
   match keyword {
     "gene" => add_gene(edit @genes, words[1..])
     "link" => add_link(edit @genes, edit @skips, words[1..], line)
-    "trait" => @begin_trait(words[1..], line)
+    "trait" => @open_trait = OpenTrait.begin(@traits, words[1..], line)
     "if" => {
       edit open = @open_trait else refuse("'if' has to be inside a trait")
-      add_rule(edit open.rules, open.name, open.listed, @genes, words[1..])
+      open.add_rule(@genes, words[1..])
     }
     "otherwise" => @end_trait(words[1..])
     else => refuse("a line can't begin with '{keyword}'")
@@ -115,24 +111,11 @@ fn words_before_comment(text: Str) -> List<Str> {
   words
 }
 
-fn Draft.begin_trait(edit self, words: [Str], line: Int) {
-  name = words.first() else refuse("expected 'trait NAME'")
-  check_name(name)
-  if @traits.any(known => known.name == name) { refuse("there's already a trait named '{name}'") }
-  @open_trait = OpenTrait { name, line, listed: read_list(name, words[1..]) }
-}
-
 fn Draft.end_trait(edit self, words: [Str]) {
   open = @open_trait.take() else refuse("'otherwise' has to be inside a trait")
-  [value] = words else refuse("expected 'otherwise VALUE'")
-  check_value(open.name, open.listed, value)
-
-  about = Trait { name: open.name, listed: open.listed, rules: open.rules, otherwise: value }
-  if @first_unused is none and about.unused_value() is some(unused) {
-    message = "{about.name} lists '{unused}', but none of its lines gives it"
-    @first_unused = Problem { message, line: open.line }
-  }
-
+  line = open.line
+  about = open.end(words)
+  if @first_unused is none { @first_unused = unused_value_problem(about, line) }
   @traits.push(about)
 }
 
