@@ -1,6 +1,7 @@
 // Exact chances: the small ones that people write, and the large ones that a cross gives.
 
-import big { Nat, NatDivision }
+import big { Nat }
+import ./division { divide }
 
 // A chance that someone chose, such as 95 out of 100. It's checked where it's used, so that a bad
 // one fails the call and doesn't stop the program.
@@ -42,48 +43,6 @@ pub data Fraction { numerator: Nat, denominator: Nat } where not denominator.is_
 export fn Fraction.text(self) -> Text {
   common = @numerator.gcd(@denominator)
   "{divide(@numerator, common)}/{divide(@denominator, common)}"
-}
-
-// Writes what `text` does, more slowly. `Nat.gcd` and `Nat.decimal` are recursive, so with them,
-// compiling a crop couldn't be proved never to run out of stack.
-pub fn Fraction.text_without_recursion(self) -> Text {
-  var common = copy @denominator, rest = copy @numerator
-  while common.long_div_rem(rest) is some(division) {
-    decreases rest.value()
-
-    common = replace(edit rest, division.remainder)
-  }
-
-  (above, below) = (long_divide(@numerator, common), long_divide(@denominator, common))
-  "{digits_of(above.quotient)}/{digits_of(below.quotient)}"
-}
-
-fn digits_of(number: Nat) -> Text {
-  var digits = "", rest = copy number
-  loop {
-    decreases rest.value()
-
-    division = long_divide(rest, Nat.from_u64(10))
-    digits = "{division.remainder.to_u64() else panic("it's below ten")}{digits}"
-    rest = division.quotient
-    if rest.is_zero() { return digits }
-  }
-}
-
-fn long_divide(number: Nat, divisor: Nat) -> NatDivision {
-  number.long_div_rem(divisor) else panic("the divisor is not zero")
-}
-
-// Rounds down.
-pub fn divide(number: Nat, divisor: Nat) -> Nat {
-  division = number.div_rem(divisor) else panic("the divisor is not zero")
-  division.quotient
-}
-
-pub fn divide_up(number: Nat, divisor: Nat) -> Nat {
-  division = number.div_rem(divisor) else panic("the divisor is not zero")
-  if division.remainder.is_zero() { return division.quotient }
-  division.quotient.add(Nat.from_u64(1))
 }
 
 // Returns the nearest double, for display.

@@ -67,9 +67,3 @@ test "a chance that's too small for a double gives zero" {
 }
 
 expect Fraction { numerator: raised(2, 1024), denominator: nat(1) }.to_float() == F64.infinity()
-
-test "a fraction has the same text without recursion" (above: Nat, below: Nat, common: Nat) {
-  if below.is_zero() or common.is_zero() { return }
-  chance = Fraction { numerator: above.mul(common), denominator: below.mul(common) }
-  expect chance.text_without_recursion() == chance.text()
-}

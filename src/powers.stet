@@ -3,7 +3,8 @@
 part proofs/powers
 
 import big { Nat, power }
-import ./chance { Fraction, divide, divide_up }
+import ./chance { Fraction }
+import ./division { divide, divide_up }
 
 // Returns true if base ^ exponent <= limit / out_of.
 pub fn is_power_at_most(base: Fraction, exponent: Int, limit: u64, out_of: u64) -> Bool {

@@ -3,7 +3,8 @@
 part proofs/shortfall
 
 import big { Nat, power }
-import ./chance { Fraction, divide }
+import ./chance { Fraction }
+import ./division { divide }
 import ./powers { Bounds, is_at_most, is_power_at_most, power_bounds, product_holds }
 
 // The most wanted plants that a trial can ask for.

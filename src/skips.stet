@@ -2,7 +2,6 @@
 
 part proofs/skips
 
-import big { Nat }
 import ./chance { Fraction }
 import ./gene_map { Gap, Gene, Skip, lie_within }
 import ./inheritance { gap_weight }
@@ -11,6 +10,7 @@ import ./linkage {
   add_up_to, has_a_written_gap, has_same_gap, have_same_gaps, is_below_half, is_followed,
   is_map_for, keeps_what_is_written,
 }
+import ./nonrecursive { fraction_text, multiply }
 
 // Returns the map with the gaps that its skipping links give. `written` has only the gaps that have
 // their own lines.
@@ -96,7 +96,7 @@ fn what_would_fit(written: [Gene], middle: Int) -> Text? {
   if first.link is none or second.link is none { return none }
 
   links = "the links from {written[middle - 1].name} and {second.name} to {first.name}"
-  figure = chance_across(first, second).text_without_recursion()
+  figure = fraction_text(chance_across(first, second))
   "this link disagrees with {links}, which give exactly {figure}"
 }
 
@@ -109,8 +109,8 @@ fn chance_across(first: Gene, second: Gene) -> Fraction {
   }
 
   (one, other) = (first.gap(), second.gap())
-  apart = times(one.apart, other.together).add(times(one.together, other.apart))
-  together = times(one.together, other.together).add(times(one.apart, other.apart))
+  apart = multiply(one.apart, other.together).add(multiply(one.together, other.apart))
+  together = multiply(one.together, other.together).add(multiply(one.apart, other.apart))
   proof only_one_figure_fits(first, second, apart.value(), together.value())
   Fraction { numerator: apart, denominator: apart.add(together) }
 }
@@ -132,29 +132,12 @@ fn other_gap(across: Gap, known: Gap) -> Gap? {
     unfold is_other_gap(gene, across, known)
   }
 
-  apart = times(across.apart, known.together).checked_sub(times(across.together, known.apart))
-  together = times(across.together, known.together).checked_sub(times(across.apart, known.apart))
+  apart = multiply(across.apart, known.together).checked_sub(multiply(across.together, known.apart))
+  together =
+    multiply(across.together, known.together).checked_sub(multiply(across.apart, known.apart))
   Gap { apart: try apart, together: try together }
 }
 
 fn have_same_odds(one: Gap, other: Gap) -> Bool {
-  times(one.apart, other.together).compare(times(other.apart, one.together)) == 0
-}
-
-// `Nat.mul` is recursive, so with it, compiling a crop couldn't be proved never to run out of
-// stack.
-fn times(number: Nat, factor: Nat) -> Nat {
-  claim result.value() == number.value() * factor.value()
-
-  var product = Nat.zero(), doubled = copy number, halved = copy factor
-  while not halved.is_zero() {
-    invariant product.value() + doubled.value() * halved.value() == number.value() * factor.value()
-    decreases halved.value()
-
-    if halved.is_odd() { product = product.add(doubled) }
-    doubled = doubled.add(doubled)
-    halved = halved.shr(1)
-  }
-
-  product
+  multiply(one.apart, other.together).compare(multiply(other.apart, one.together)) == 0
 }
