@@ -60,44 +60,44 @@ fn follow_skip(edit genes: [Gene], written: [Gene], skip: Skip) {
 
   // Each gene holds the gap before it, so these two hold the gaps that the link spans.
   (middle, last) = (skip.middle, skip.middle + 1)
-  (known, other) = if written[middle].gap().is_linked() { (middle, last) } else { (last, middle) }
-  ends = "{written[middle - 1].name} and {written[last].name}"
-  if not written[known].gap().is_linked() {
-    refuse("one of {ends} needs its own link to {written[middle].name}, below 50%")
-  }
-
-  proof only_one_gap_fits(skip, written[known])
-  proof equal_gaps_fit_alike(genes[other], skip.gap, written[known].gap())
-  needed = other_gap(skip.gap, written[known].gap()) else {
-    reason = "{ends} can't part less often than {gap_name(written, known)} do"
-    refuse(what_would_fit(written, middle) else reason)
-  }
-
-  if genes[other].link is none {
-    genes[other].link = needed
-    proof equal_gaps_fit_alike(genes[other], skip.gap, written[known].gap())
-  } else if not have_same_odds(genes[other].gap(), needed) {
-    prove not is_other_gap(genes[other], skip.gap, written[known].gap())
-
-    // Keeping either figure would silently ignore the other.
-    reason = "this link gives {gap_name(written, other)} a different chance than another link does"
-    refuse(what_would_fit(written, middle) else reason)
+  match own_lines(written[middle], written[last]) {
+    :none_below_half => {
+      ends = skip_name(written, skip)
+      refuse("one of {ends} needs its own link to {written[middle].name}, below 50%")
+    }
+    :both => check_against_both_gaps(written, skip)
+    :only_first => work_out_gap(edit genes, written, skip, known: middle, other: last)
+    :only_second => work_out_gap(edit genes, written, skip, known: last, other: middle)
   }
 }
 
-// Returns a reason with the one figure that a link may have if it skips this gene, or none unless
-// both of its gaps have their own lines.
-fn what_would_fit(written: [Gene], middle: Int) -> Text? {
-  require 0 < middle < written.size - 1
+// Which of a skipping link's two gaps have their own lines. That decides what's done with the link,
+// and so which reasons it can be refused for.
+type OwnLines = none_below_half | both | only_first | only_second
 
-  claim (result is none) == (written[middle].link is none or written[middle + 1].link is none)
+fn own_lines(first: Gene, second: Gene) -> OwnLines {
+  claim (result is :none_below_half) == not (is_below_half(first) or is_below_half(second))
+  claim if result is not :none_below_half {
+    (result is :both) == (first.link is not none and second.link is not none)
+  }
 
-  (first, second) = (written[middle], written[middle + 1])
-  if first.link is none or second.link is none { return none }
+  if not first.gap().is_linked() and not second.gap().is_linked() { return :none_below_half }
+  if second.link is none { return :only_first }
+  if first.link is none { return :only_second }
+  :both
+}
 
-  links = "the links from {written[middle - 1].name} and {second.name} to {first.name}"
-  figure = fraction_text(chance_across(first, second))
-  "this link disagrees with {links}, which give exactly {figure}"
+// Refuses a link that disagrees with its two gaps, and offers the one figure that would fit.
+fn check_against_both_gaps(written: [Gene], skip: Skip) {
+  proved require 0 < skip.middle < written.size - 1
+
+  claim succeeds == is_followed(skip, written)
+
+  fitting = chance_across(written[skip.middle], written[skip.middle + 1])
+  if not parts_as_often_as(skip.gap, fitting) {
+    links = "the links from {skip_name(written, skip)} to {written[skip.middle].name}"
+    refuse("this link disagrees with {links}, which give exactly {fraction_text(fitting)}")
+  }
 }
 
 // Returns the chance that exactly one of these two genes' gaps parts.
@@ -115,23 +115,48 @@ fn chance_across(first: Gene, second: Gene) -> Fraction {
   Fraction { numerator: apart, denominator: apart.add(together) }
 }
 
-fn gap_name(genes: [Gene], at: Int) -> Text {
-  require 0 < at < genes.size
-
-  "{genes[at - 1].name} and {genes[at].name}"
+fn parts_as_often_as(gap: Gap, chance: Fraction) -> Bool {
+  out_of = gap.apart.add(gap.together)
+  multiply(chance.numerator, out_of).compare(multiply(chance.denominator, gap.apart)) == 0
 }
 
-// Works out one of two gaps, from the odds across both and those of the other. As chances, that's
-// (across - known) / (1 - 2 * known). Returns none if it would be below zero.
-fn other_gap(across: Gap, known: Gap) -> Gap? {
-  require known.is_linked()
+// Gives the gap at `other` the figure that makes up the link with the gap at `known`.
+fn work_out_gap(edit genes: [Gene], written: [Gene], skip: Skip, known: Int, other: Int) {
+  proved require genes.size == written.size, 0 < skip.middle < written.size - 1
+  proved require 0 < known < written.size, 0 < other < written.size
+  proved require written[known].gap().is_linked()
 
-  claim every gene: Gene {
-    is_other_gap(gene, across, known) == (result is some(gap) and has_odds(gene, gap))
-  } by {
-    unfold is_other_gap(gene, across, known)
+  claim if succeeds {
+    add_up_to(written[known], genes[other], skip) and add_up_to(genes[other], written[known], skip)
   }
 
+  needed = other_gap(skip, written[known]) else {
+    refuse("{skip_name(written, skip)} can't part less often than {gap_name(written, known)} do")
+  }
+
+  proof the_same_odds_make_the_same_gap(needed)
+  if genes[other].link is none {
+    genes[other].link = needed
+  } else if not have_same_odds(genes[other].gap(), needed) {
+    // An earlier skipping link worked it out too. Keeping either figure would ignore the other.
+    refuse("this link gives {gap_name(written, other)} a different chance than another link does")
+  }
+}
+
+// Works out one of a link's two gaps, given the gene that holds the other. As chances, that's
+// (across - known) / (1 - 2 * known). Returns none if it would be below zero.
+fn other_gap(skip: Skip, holder: Gene) -> Gap? {
+  require holder.gap().is_linked()
+
+  claim every gene: Gene {
+    add_up_to(holder, gene, skip) == (result is some(gap) and has_odds(gene, gap))
+      and add_up_to(gene, holder, skip) == add_up_to(holder, gene, skip)
+  } by {
+    only_one_gap_fits(skip, holder)
+    unfold is_other_gap(gene, skip.gap, holder.gap())
+  }
+
+  (across, known) = (skip.gap, holder.gap())
   apart = multiply(across.apart, known.together).checked_sub(multiply(across.together, known.apart))
   together =
     multiply(across.together, known.together).checked_sub(multiply(across.apart, known.apart))
@@ -140,4 +165,16 @@ fn other_gap(across: Gap, known: Gap) -> Gap? {
 
 fn have_same_odds(one: Gap, other: Gap) -> Bool {
   multiply(one.apart, other.together).compare(multiply(other.apart, one.together)) == 0
+}
+
+fn skip_name(genes: [Gene], skip: Skip) -> Text {
+  require 0 < skip.middle < genes.size - 1
+
+  "{genes[skip.middle - 1].name} and {genes[skip.middle + 1].name}"
+}
+
+fn gap_name(genes: [Gene], at: Int) -> Text {
+  require 0 < at < genes.size
+
+  "{genes[at - 1].name} and {genes[at].name}"
 }

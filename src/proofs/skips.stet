@@ -48,15 +48,13 @@ proof fn only_one_gap_fits(skip: Skip, known: Gene) {
   }
 }
 
-proof fn equal_gaps_fit_alike(gene: Gene, across: Gap, known: Gap) {
-  require known.is_linked()
-
-  claim every other: Gene {
-    if is_other_gap(other, across, known) {
-      has_same_gap(gene, other) == is_other_gap(gene, across, known)
+proof fn the_same_odds_make_the_same_gap(gap: Gap) {
+  claim every gene: Gene {
+    every other: Gene {
+      if has_odds(other, gap) { has_same_gap(gene, other) == has_odds(gene, gap) }
     }
   } by {
-    prove other_together(across, known) > 0 and gap_weight(other, true) > 0
+    prove gap.together.value() > 0 and gap_weight(other, true) > 0
   }
 }
 
