@@ -1,4 +1,7 @@
 // Compares a fraction's power with a limit, exactly, even if the power is too long to write out.
+//
+// This is shortfall.stet's quick route for one plant. Unlike the sum for several plants, a power
+// can tie only while it's short, so its bounds never have to settle a tie.
 
 part proofs/powers
 
@@ -21,6 +24,8 @@ pub fn is_power_at_most(base: Fraction, exponent: Int, limit: u64, out_of: u64) 
     return is_at_most(base.numerator.pow(exponent), base.denominator.pow(exponent), limit, out_of)
   }
 
+  // The first pass has 64 bits, like the limit. A sum for several plants has to start with more,
+  // since its first term can be far smaller than its total.
   var scale = Nat.from_u64(1 << 32)
   loop {
     scale = scale.mul(scale)

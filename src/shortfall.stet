@@ -44,8 +44,14 @@ pub fn is_shortfall_at_most(
 
   misses = hit.denominator.checked_sub(hit.numerator) else panic("a chance is at most one")
   miss = Fraction { numerator: misses, denominator: hit.denominator }
-  proof one_plant_is_lost_if_all_miss(seeds, hits, ways - hits)
-  if plants == 1 { return is_power_at_most(miss, seeds, limit, out_of) }
+
+  // One plant falls short only if every seed misses, so its chance is a plain power. This route is
+  // only for speed. The loop below gives the same answers, but takes about 1.5 times as long for a
+  // plan, and several times as long for a small plot.
+  if plants == 1 {
+    proof one_plant_is_lost_if_all_miss(seeds, hits, ways - hits)
+    return is_power_at_most(miss, seeds, limit, out_of)
+  }
 
   // Near a plan's answer, the sum's first term is about e ^ -plants at the least, so this many bits
   // are usually enough.
