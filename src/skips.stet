@@ -153,7 +153,6 @@ fn other_gap(skip: Skip, holder: Gene) -> Gap? {
       and add_up_to(gene, holder, skip) == add_up_to(holder, gene, skip)
   } by {
     only_one_gap_fits(skip, holder)
-    unfold is_other_gap(gene, skip.gap, holder.gap())
   }
 
   (across, known) = (skip.gap, holder.gap())

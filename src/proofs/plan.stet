@@ -22,7 +22,6 @@ pub proof fn right_answers_agree(
   if confidence.denominator == 1_000_000
       and plot is :millionths(bought)
       and plan is :sow(Trial { chance, .. }) | :too_rare(chance) {
-    prove chance.numerator.value() <= chance.denominator.value()
     rounding_loses_no_millionth(bought, seeds, chance, options, confidence)
     more_seeds_never_hurt(seeds, Int.max_value(), chance, options, confidence)
     if plan is :sow(trial) and trial.seeds <= seeds {

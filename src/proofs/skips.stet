@@ -53,8 +53,6 @@ proof fn the_same_odds_make_the_same_gap(gap: Gap) {
     every other: Gene {
       if has_odds(other, gap) { has_same_gap(gene, other) == has_odds(gene, gap) }
     }
-  } by {
-    prove gap.together.value() > 0 and gap_weight(other, true) > 0
   }
 }
 
