@@ -130,6 +130,14 @@ fn work_out_gap(edit genes: [Gene], written: [Gene], skip: Skip, known: Int, oth
     add_up_to(written[known], genes[other], skip) and add_up_to(genes[other], written[known], skip)
   }
 
+  // Any gap that would do is the one that's found.
+  claim every gene: Gene {
+    if (add_up_to(written[known], gene, skip) or add_up_to(gene, written[known], skip))
+        and ((old genes)[other].link is none or has_same_gap((old genes)[other], gene)) {
+      succeeds and has_same_gap(genes[other], gene)
+    }
+  }
+
   needed = other_gap(skip, written[known]) else {
     refuse("{skip_name(written, skip)} can't part less often than {gap_name(written, known)} do")
   }
